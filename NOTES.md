@@ -1,0 +1,24 @@
+# Notes
+
+## Open questions
+
+- **May an order be split?** The spec speaks of "each supplier's cost" and colors the line by
+  supplier, so one order goes to one supplier. A reel from one and the rest from another is never
+  suggested, and a need that no single supplier has in stock can't be filled.
+- **Is rounding up to a reel "overbuying"?** Here it isn't. Overbuying is the spec's "buying extra
+  to reach a discount": it pays where the best order costs less than every supplier's smallest order
+  that covers the need. Spare parts that a pack size or a minimum forces on the buyer are in the
+  cost and in the suggested order, but aren't shaded.
+- **Who wins a tie?** The supplier that was cheapest keeps the line until another is at least a cent
+  cheaper, or its stock runs out. That quantity is the crossover. Otherwise rounding alone would make
+  two close suppliers trade places hundreds of times.
+
+## Rules that must always hold
+
+1. No suggested order breaks a minimum, a pack size or a stock limit, or leaves me short of parts.
+2. A cost is what the invoice will say, to the cent.
+3. No order that covers my need costs less than the one suggested, and I'm only told that a need
+   can't be filled when no supplier can fill it.
+4. The best cost never falls as the needed quantity rises.
+5. Each crossover is labeled with the first whole quantity at which it holds, and none is missed.
+6. A quantity is shaded exactly when buying extra saves me money.
