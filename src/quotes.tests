@@ -1,0 +1,62 @@
+fn sheet_with(quotes: Str) -> Text { `{"part": "Bolt", "quotes": [` + quotes + "]}" }
+
+fn quote_with(fields: Str) -> Text {
+  `{"supplier": "Acme", "breaks": [{"quantity": 1, "price": 0.5}]` + fields + "}"
+}
+
+fn refusal(quotes: Str) -> Text {
+  _ = parse(sheet_with(quotes)) catch e { return "{e}" }
+  "accepted"
+}
+
+fn breaks_refusal(breaks: Str) -> Text { refusal(`{"supplier": "A", "breaks": [` + breaks + "]}") }
+
+test "a quote needs only a supplier and a price" {
+  sheet = parse(sheet_with(quote_with("")))
+  expect sheet.currency == "$"
+  expect sheet.quotes[0] == Quote {
+    supplier: "Acme",
+    breaks: [PriceBreak { quantity: 1, price: 0.5 }],
+    minimum: 1,
+    pack: 1,
+    stock: none,
+    shipping: 0,
+  }
+}
+
+test "every term of a quote is read exactly" {
+  terms = `, "minimum": 50, "pack": 25, "stock": 0, "shipping": 7.99`
+  quote = parse(sheet_with(quote_with(terms))).quotes[0]
+  expect (quote.minimum, quote.pack, quote.stock, quote.shipping.units) == (50, 25, some(0), 799)
+}
+
+test "a mistake in a quote's terms is refused, with its place" {
+  expect refusal(quote_with(`, "minimun": 5`))
+    == `"quotes[0]": line 1: minimun isn't allowed here. Did you mean minimum?`
+  expect refusal(quote_with(`, "pack": 0`)) == `"quotes[0].pack": must be 1 to 1000000000`
+  expect refusal(quote_with(`, "stock": -1`)) == `"quotes[0].stock": must be 0 to 1000000000`
+  expect refusal(quote_with(`, "shipping": -1`)) == `"quotes[0].shipping": must be 0 to 10000000`
+  expect refusal(quote_with(`, "shipping": 1.005`))
+    == `"quotes[0].shipping": must have at most 2 digits after the point`
+}
+
+test "suppliers need names that can be shown and told apart" {
+  acme = quote_with("")
+  expect refusal("") == `"quotes": needs at least one quote`
+  expect refusal(acme + "," + acme.replace("Acme", "ACME"))
+    == `"quotes": can't name a supplier twice`
+  expect refusal(acme.replace("Acme", " ")) == `"quotes[0].supplier": can't be blank`
+  expect refusal(acme.replace("Acme", `a\u001b`))
+    == `"quotes[0].supplier": can't have control characters`
+}
+
+test "prices are never rounded, reordered or guessed" {
+  expect breaks_refusal("") == `"quotes[0].breaks": needs at least one price`
+  expect breaks_refusal(`{"quantity": 1, "price": 0.0000001}`)
+    == `"quotes[0].breaks[0].price": must have at most 6 digits after the point`
+  expect breaks_refusal(`{"quantity": 1, "price": -1}`)
+    == `"quotes[0].breaks[0].price": must be 0 to 10000000`
+  expect breaks_refusal(
+    `{"quantity": 5, "price": 2}, {"quantity": ` + "{each(4, 5)}" + `, "price": 1}`
+  ) == `"quotes[0].breaks": must rise in quantity`
+}
