@@ -1,0 +1,131 @@
+// What one supplier charges, and the cheapest way to cover a need from it.
+import ./quotes { Money, Quantity, Quote, UnitPrice, max_quantity }
+
+// Rounding up to a whole pack can take an order past the largest need.
+pub type OrderSize = Int where 1 <= it <= 2 * max_quantity
+
+// `tier` is the position of the price break that applies, and `cost` includes shipping.
+pub data Order { quantity: OrderSize, tier: Size, cost: Money }
+
+// A unit price counts in millionths.
+pub const price_units_per_cent = 10_000
+
+// The supplier accepts an order of `quantity` parts, and charges the price of break `tier` for it.
+pub spec fn sells(quote: Quote, tier: Int, quantity: Int) -> Bool {
+  0 <= tier < quote.breaks.size
+    and quantity >= quote.breaks[tier].quantity
+    and (tier + 1 == quote.breaks.size or quantity < quote.breaks[tier + 1].quantity)
+    and quantity >= quote.minimum
+    and quantity % quote.pack == 0
+    and (quote.stock is not some(stock) or quantity <= stock)
+}
+
+// The invoice in cents: the parts, rounded once with half a cent going up, and then shipping.
+pub spec fn invoice(quote: Quote, tier: Int, quantity: Int) -> Int {
+  price_break = quote.breaks.get(tier) else return 0
+  (quantity * price_break.price.units + 5_000) / 10_000 + quote.shipping.units
+}
+
+pub spec fn is_sound(order: Order, quote: Quote, need: Int) -> Bool {
+  order.quantity >= need
+    and sells(quote, order.tier, order.quantity)
+    and order.cost.units == invoice(quote, order.tier, order.quantity)
+}
+
+fn cost_of_parts(quantity: OrderSize, price: UnitPrice) -> Money {
+  claim result.units == (quantity * price.units + 5_000) / 10_000
+  claim 0 <= result.units <= 2_000_000_000_000_000_000
+
+  exact: i128 = quantity * price.units
+  Money.units(Int((exact + price_units_per_cent / 2) / price_units_per_cent))
+}
+
+// Returns the smallest order that covers the need at one break's price. It's also the cheapest.
+fn order_in_tier(quote: Quote, tier: Size, need: Quantity) -> Order? {
+  require tier < quote.breaks.size
+  claim if result is some(order) { is_sound(order, quote, need) and order.tier == tier }
+  claim every quantity: Int {
+    if quantity >= need and sells(quote, tier, quantity) {
+      result is some(order)
+        and order.quantity <= quantity
+        and order.cost.units <= invoice(quote, tier, quantity)
+    }
+  }
+
+  price_break = quote.breaks[tier]
+  quantity = max(need, max(quote.minimum, price_break.quantity)).round_up(quote.pack)
+  if quote.breaks.get(tier + 1) is some(next) and quantity >= next.quantity { return none }
+  if quote.stock is some(stock) and quantity > stock { return none }
+  Order { quantity, tier, cost: cost_of_parts(quantity, price_break.price) + quote.shipping }
+}
+
+// Returns the cheapest order that covers the need, and the smallest of those that tie. It's none if
+// there isn't enough stock.
+pub fn best_order(quote: Quote, need: Quantity) -> Order? {
+  claim if result is some(order) { is_sound(order, quote, need) }
+  claim every tier: Int, quantity: Int {
+    if quantity >= need and sells(quote, tier, quantity) {
+      result is some(order) and order.cost.units <= invoice(quote, tier, quantity)
+    }
+  }
+
+  var best: Order? = none
+  for tier in 0..quote.breaks.size {
+    invariant if best is some(order) { is_sound(order, quote, need) }
+    invariant every earlier in 0..tier, quantity: Int {
+      if quantity >= need and sells(quote, earlier, quantity) {
+        best is some(order) and order.cost.units <= invoice(quote, earlier, quantity)
+      }
+    }
+
+    order = order_in_tier(quote, tier, need) else continue
+    if best is not some(leader) or order.cost < leader.cost { best = order }
+  }
+
+  best
+}
+
+// Whatever covers a larger need covers a smaller one, for no more money.
+pub proof fn supplier_cost_never_falls(quote: Quote, less: Quantity, more: Quantity) {
+  require less <= more
+  claim if best_order(quote, more) is some(larger) {
+    best_order(quote, less) is some(smaller) and smaller.cost <= larger.cost
+  }
+}
+
+// Returns the position of the first quote with the lowest cost, or none if nobody has the stock.
+pub fn cheapest_supplier(quotes: [Quote], need: Quantity) -> Size? {
+  claim if result is some(winner) { is_cheapest(quotes, winner, need) }
+  claim if result is none {
+    every quote in quotes { best_order(quote, need) is none }
+  }
+
+  var winner: (Size, Money)? = none
+  for supplier, quote in quotes {
+    invariant if winner is none {
+      every seen in quotes[..supplier] { best_order(seen, need) is none }
+    }
+
+    invariant if winner is some((leader, lowest)) {
+      leader < supplier
+        and best_order(quotes[leader], need) is some(order)
+        and order.cost == lowest
+        and every seen in quotes[..supplier] {
+          if best_order(seen, need) is some(other) { lowest <= other.cost }
+        }
+    }
+
+    order = best_order(quote, need) else continue
+    if winner is not some((_, lowest)) or order.cost < lowest { winner = (supplier, order.cost) }
+  }
+
+  winner?.0
+}
+
+pub spec fn is_cheapest(quotes: [Quote], supplier: Int, need: Quantity) -> Bool {
+  0 <= supplier < quotes.size
+    and best_order(quotes[supplier], need) is some(order)
+    and every rival in quotes {
+      if best_order(rival, need) is some(other) { order.cost <= other.cost }
+    }
+}
