@@ -129,3 +129,13 @@ pub spec fn is_cheapest(quotes: [Quote], supplier: Int, need: Quantity) -> Bool 
       if best_order(rival, need) is some(other) { order.cost <= other.cost }
     }
 }
+
+// The best cost never falls as the need rises, even where the supplier changes.
+pub proof fn best_cost_never_falls(quotes: [Quote], less: Quantity, more: Quantity) {
+  require less <= more
+  claim every early in 0..quotes.size, late in 0..quotes.size {
+    if is_cheapest(quotes, early, less) and best_order(quotes[late], more) is some(larger) {
+      best_order(quotes[early], less) is some(smaller) and smaller.cost <= larger.cost
+    }
+  }
+}

@@ -1,0 +1,47 @@
+import ./model { Market, plain_quote }
+import ./quotes { max_quantity }
+
+type SmallNeed = Int where 1 <= it <= model.max_need
+
+fn traced(quotes: [Quote], first: Quantity, last: Quantity) -> List<(Int, Int, Int)> {
+  stretches(quotes, Needs { first, last })
+    .map(stretch => (Int(stretch.needs.first), Int(stretch.needs.last), Int(stretch.supplier)))
+}
+
+test "a tie stays with the supplier that was cheapest, whichever is listed first" {
+  near = plain_quote("Near", [(1, 1)])
+  far = Quote { ..plain_quote("Far", [(1, 0.5)]), shipping: 10 }
+  expect traced([near, far], 1, 100) == [(1, 20, 0), (21, 100, 1)]
+  expect traced([far, near], 1, 100) == [(1, 20, 1), (21, 100, 0)]
+}
+
+test "cut tape wins back the quantities just past a whole reel" {
+  tape = plain_quote("Tape", [(1, 0.10)])
+  reel = Quote { ..plain_quote("Reel", [(1, 0.06)]), pack: 1_000 }
+  expect traced([tape, reel], 1, max_quantity)
+    == [(1, 600, 0), (601, 1_000, 1), (1_001, 1_200, 0), (1_201, max_quantity, 1)]
+}
+
+test "the line passes on when stock runs out, and ends with the last of it" {
+  cheap = Quote { ..plain_quote("Cheap", [(1, 1)]), stock: 10 }
+  dear = Quote { ..plain_quote("Dear", [(1, 2)]), stock: 55, pack: 10 }
+  expect traced([cheap, dear], 1, 100) == [(1, 10, 0), (11, 50, 1)]
+  expect traced([cheap, dear], 11, 11) == [(11, 11, 1)]
+  expect traced([cheap, dear], 51, 100).is_empty()
+}
+
+test "the stretches match trying every need" (market: Market, a: SmallNeed, b: SmallNeed) {
+  quotes = market.quotes()
+  var expected = List<(Int, Int, Int)>()
+  for need in min(a, b)..=max(a, b) {
+    lowest = model.lowest_cents(quotes, need) else break
+    costs = quotes.map(quote => model.cheapest(quote, need)?.cents)
+    if expected.size > 0 and costs[expected[expected.size - 1].2] == lowest {
+      expected[expected.size - 1].1 = need
+    } else {
+      expected.push((need, need, costs.find(lowest) else panic("somebody has the lowest cost")))
+    }
+  }
+
+  expect traced(quotes, min(a, b), max(a, b)) == expected
+}
