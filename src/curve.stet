@@ -1,6 +1,7 @@
 // Traces the cheapest supplier across a range of needs.
 import ./orders { best_order, is_cheapest }
 import ./quotes { Quantity, Quote }
+import ./rivalry { is_no_dearer, surely_no_dearer }
 import ./search
 
 // The needs from `first` to `last`, including both.
@@ -79,20 +80,16 @@ fn surely_wins(quotes: [Quote], supplier: Size, first: Quantity, last: Quantity)
   claim if result { wins(quotes, supplier, first, last) }
   claim if first == last { result == is_cheapest(quotes, supplier, first) }
 
-  dearest = best_order(quotes[supplier], last) else return false
+  if best_order(quotes[supplier], last) is none { return false }
   for position, rival in quotes {
     invariant every seen in quotes[..position], need: Quantity {
       if first <= need <= last { is_no_dearer(quotes[supplier], seen, need) }
     }
 
-    if position == supplier { continue }
-    if best_order(rival, first) is some(order) and order.cost < dearest.cost { return false }
+    if position != supplier and not surely_no_dearer(quotes[supplier], rival, first, last) {
+      return false
+    }
   }
 
   true
-}
-
-spec fn is_no_dearer(leader: Quote, rival: Quote, need: Quantity) -> Bool {
-  best_order(leader, need) is some(order)
-    and (best_order(rival, need) is not some(other) or order.cost <= other.cost)
 }

@@ -45,3 +45,20 @@ test "the stretches match trying every need" (market: Market, a: SmallNeed, b: S
 
   expect traced(quotes, min(a, b), max(a, b)) == expected
 }
+
+test "suppliers whose prices run side by side are traced at once" {
+  one = Quote { ..plain_quote("One", [(1, 1), (100, 0.9)]), pack: each(1, 5) }
+  expect traced([one, Quote { ..one, supplier: "Twin" }], 1, max_quantity) == [(1, max_quantity, 0)]
+  expect traced(
+    [Quote { ..one, supplier: "Posted", pack: 1, shipping: 4.01 }, one],
+    1,
+    max_quantity,
+  ) == [(1, max_quantity, 1)]
+}
+
+test "a millionth off the price repays the shipping at an exact quantity" {
+  near = plain_quote("Near", [(1, 1)])
+  far = Quote { ..plain_quote("Far", [(1, 0.999999)]), shipping: 500 }
+  expect traced([near, far], 1, max_quantity)
+    == [(1, 500_005_000, 0), (500_005_001, max_quantity, 1)]
+}

@@ -1,0 +1,117 @@
+// Compares two suppliers over many needs at once, so that a wide range is traced in a few steps.
+import ./orders { Order, OrderSize, best_order }
+import ./quotes { Quantity, Quote }
+
+pub spec fn is_no_dearer(leader: Quote, rival: Quote, need: Quantity) -> Bool {
+  best_order(leader, need) is some(order)
+    and (best_order(rival, need) is not some(other) or order.cost <= other.cost)
+}
+
+// It's exact for a single need, and otherwise may answer false when it can't tell.
+pub fn surely_no_dearer(leader: Quote, rival: Quote, first: Quantity, last: Quantity) -> Bool {
+  claim every need: Quantity {
+    if result and first <= need <= last { is_no_dearer(leader, rival, need) }
+  }
+
+  claim if first == last { result == is_no_dearer(leader, rival, first) }
+
+  dearest = best_order(leader, last) else return false
+  lowest = best_order(rival, first) else return true
+  if dearest.cost <= lowest.cost { return true }
+
+  // That test only covers a few needs at a time where two suppliers' prices run side by side.
+  if best_order(rival, last) is some(order) and order.cost < dearest.cost { return false }
+  matches_every_order(leader, dearest, rival, first, last)
+}
+
+// Whether the leader, at the price of its order for `last`, can match each order from `first` to
+// `last` that the rival accepts. Before rounding both costs are straight lines, so it's enough to
+// compare their ends.
+fn matches_every_order(
+  leader: Quote,
+  order: Order,
+  rival: Quote,
+  first: Quantity,
+  last: Quantity,
+) -> Bool {
+  proved require orders.is_sound(order, leader, last)
+  claim every tier: Int, quantity: Quantity {
+    if result and first <= quantity <= last and orders.sells(rival, tier, quantity) {
+      best_order(leader, quantity) is some(own)
+        and own.cost.units <= orders.invoice(rival, tier, quantity)
+    }
+  }
+
+  if first < max(leader.breaks[order.tier].quantity, leader.minimum) { return false }
+
+  for tier, offered in rival.breaks {
+    invariant every earlier in 0..tier, quantity: Quantity {
+      if first <= quantity <= last and orders.sells(rival, earlier, quantity) {
+        undercuts(leader, order.tier, rival, earlier, first)
+          and undercuts(leader, order.tier, rival, earlier, last)
+      }
+    }
+
+    if offered.quantity > last { continue }
+    if rival.breaks.get(tier + 1) is some(next) and next.quantity <= first { continue }
+    if not undercuts(leader, order.tier, rival, tier, first) { return false }
+    if not undercuts(leader, order.tier, rival, tier, last) { return false }
+  }
+
+  prove every tier: Int, quantity: Quantity {
+    if first <= quantity <= last and orders.sells(rival, tier, quantity) {
+      best_order(leader, quantity) is some(own)
+        and own.cost.units <= orders.invoice(rival, tier, quantity)
+    }
+  } by {
+    undercuts_between(leader, order.tier, rival, tier, first, quantity, last)
+    undercut_is_an_order(leader, order, rival, tier, quantity)
+  }
+
+  true
+}
+
+// Compares costs before rounding, allowing for the most that the leader's packs can add.
+fn undercuts(leader: Quote, own_tier: Size, rival: Quote, tier: Size, quantity: Quantity) -> Bool {
+  spare = if rival.pack % leader.pack == 0 { 0 } else { leader.pack - 1 }
+  unrounded(leader, own_tier, quantity + spare) <= unrounded(rival, tier, quantity)
+}
+
+fn unrounded(quote: Quote, tier: Size, quantity: OrderSize) -> i128 {
+  quantity * quote.breaks[tier].price.units + quote.shipping.units * orders.price_units_per_cent
+}
+
+proof fn undercuts_between(
+  leader: Quote,
+  own_tier: Size,
+  rival: Quote,
+  tier: Size,
+  first: Quantity,
+  quantity: Quantity,
+  last: Quantity,
+) {
+  require own_tier < leader.breaks.size, tier < rival.breaks.size, first <= quantity <= last
+  require undercuts(leader, own_tier, rival, tier, first),
+    undercuts(leader, own_tier, rival, tier, last)
+  claim undercuts(leader, own_tier, rival, tier, quantity)
+}
+
+proof fn undercut_is_an_order(
+  leader: Quote,
+  order: Order,
+  rival: Quote,
+  tier: Size,
+  quantity: Quantity,
+) {
+  require orders.is_sound(order, leader, quantity), orders.sells(rival, tier, quantity)
+  require quantity >= leader.breaks[order.tier].quantity, quantity >= leader.minimum
+  require undercuts(leader, order.tier, rival, tier, quantity)
+  claim best_order(leader, quantity) is some(own)
+    and own.cost.units <= orders.invoice(rival, tier, quantity)
+
+  matching = quantity.round_up(leader.pack)
+  prove if rival.pack % leader.pack == 0 { matching == quantity }
+  prove orders.sells(leader, order.tier, matching)
+  prove unrounded(leader, order.tier, matching) <= unrounded(rival, tier, quantity)
+  prove orders.invoice(leader, order.tier, matching) <= orders.invoice(rival, tier, quantity)
+}
