@@ -79,3 +79,9 @@ pub fn lowest_cents(quotes: [Quote], need: Int) -> Int? {
 pub fn plain_quote(supplier: Str, prices: [(Quantity, UnitPrice)]) -> Quote {
   Quote { supplier, breaks: prices.map(((quantity, price)) => PriceBreak { quantity, price }) }
 }
+
+// What the best order saves over asking each supplier for the least that covers the need.
+pub fn saved_cents(quotes: [Quote], need: Int) -> Int? {
+  without_extra = try quotes.filter_map(quote => purchases(quote, need).first()?.cents).min()
+  without_extra - (try lowest_cents(quotes, need))
+}

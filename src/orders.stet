@@ -85,6 +85,26 @@ pub fn best_order(quote: Quote, need: Quantity) -> Order? {
   best
 }
 
+// Returns the smallest order that covers the need, whatever it costs.
+pub fn just_enough(quote: Quote, need: Quantity) -> Order? {
+  claim if result is some(order) { is_sound(order, quote, need) }
+  claim every tier: Int, quantity: Int {
+    if quantity >= need and sells(quote, tier, quantity) {
+      result is some(order) and order.quantity <= quantity and order.tier <= tier
+    }
+  }
+
+  for tier in 0..quote.breaks.size {
+    invariant every earlier in 0..tier, quantity: Int {
+      quantity < need or not sells(quote, earlier, quantity)
+    }
+
+    if order_in_tier(quote, tier, need) is some(order) { return order }
+  }
+
+  none
+}
+
 // Whatever covers a larger need covers a smaller one, for no more money.
 pub proof fn supplier_cost_never_falls(quote: Quote, less: Quantity, more: Quantity) {
   require less <= more
@@ -122,6 +142,18 @@ pub fn cheapest_supplier(quotes: [Quote], need: Quantity) -> Size? {
   winner?.0
 }
 
+pub fn best_cost(quotes: [Quote], need: Quantity) -> Money? {
+  claim every quote in quotes {
+    if best_order(quote, need) is some(order) { result is some(cost) and cost <= order.cost }
+  }
+
+  claim if result is some(cost) {
+    any quote in quotes { best_order(quote, need)?.cost == cost }
+  }
+
+  best_order(quotes[try cheapest_supplier(quotes, need)], need)?.cost
+}
+
 pub spec fn is_cheapest(quotes: [Quote], supplier: Int, need: Quantity) -> Bool {
   0 <= supplier < quotes.size
     and best_order(quotes[supplier], need) is some(order)
@@ -133,9 +165,7 @@ pub spec fn is_cheapest(quotes: [Quote], supplier: Int, need: Quantity) -> Bool 
 // The best cost never falls as the need rises, even where the supplier changes.
 pub proof fn best_cost_never_falls(quotes: [Quote], less: Quantity, more: Quantity) {
   require less <= more
-  claim every early in 0..quotes.size, late in 0..quotes.size {
-    if is_cheapest(quotes, early, less) and best_order(quotes[late], more) is some(larger) {
-      best_order(quotes[early], less) is some(smaller) and smaller.cost <= larger.cost
-    }
+  claim if best_cost(quotes, more) is some(larger) {
+    best_cost(quotes, less) is some(smaller) and smaller <= larger
   }
 }
