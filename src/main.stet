@@ -2,15 +2,24 @@
 import cli
 import io
 import system
+import ./curve { Needs }
 import ./orders
+import ./plan { Plan }
 import ./quotes { Quantity, QuoteSheet }
 import ./reports
 
 // Finds the cheapest way to buy a part, from a JSON file of suppliers' quotes.
 type Command =
+  | guide(quotes: cli.FileOrDash, GuideOptions)    // list the cheapest order for each quantity
   | order(quotes: cli.FileOrDash, need: Quantity)  // compare the suppliers for one quantity
 
+data GuideOptions {
+  from: Quantity = 1,  // the smallest quantity needed
+  to: Quantity,        // the largest quantity needed
+} where from <= to, "--from is above --to"
+
 Command is cli.Cli
+GuideOptions is cli.Cli
 
 // The ways that a run can fail. Each one holds the message for the user.
 type Failure = out_of_stock(Text) | bad_input(Text) | write_failed(Text)
@@ -32,6 +41,11 @@ fn print(text: Str) {
 
 fn run(command: Command) {
   match command {
+    :guide(file, options) => {
+      sheet = load(file, options.from)
+      plan = Plan(sheet.quotes, Needs { first: options.from, last: options.to })
+      print(reports.buying_guide(sheet, plan))
+    }
     :order(file, need) => print(reports.comparison(load(file, need), need))
   }
 }

@@ -45,3 +45,22 @@ test "bad input exits with 2" with scenarios {
     expect run_command("order in.json {each("0", "1000000001", "1.5")}").exit_code == 2
   })
 }
+
+test "guide lists the order for each need, and where the stock ends" with scenarios {
+  expected = """
+    3.3 V regulator, SOT-223: 7,600–70,000 needed
+    Need           Supplier      Order                            Each     Total                Overbuying saves
+    7,600–7,700    Harbor Parts  7,600–7,700 in packs of 50       $0.135   $1,050.00–$1,063.50
+    7,701–12,500   Reel Direct   10,000–12,500 in packs of 2,500  $0.1025  $1,070.00–$1,326.25
+    12,501–22,500  Reel Direct   25,000                           $0.0614  $1,580.00            up to $771.25
+    22,501–60,000  Reel Direct   25,000–60,000 in packs of 2,500  $0.0614  $1,580.00–$3,729.00
+    No supplier has the stock for 60,001 or more.
+
+    """
+  with_tool(() => {
+    expect run_command("guide in.json --from 7600 --to 70000") == CommandResult { stdout: expected }
+    expect run_command("guide in.json --from 60001 --to 70000").exit_code == 1
+    expect run_command("guide in.json --from 2 --to 1")
+      == CommandResult { exit_code: 2, stderr: "pricebreak: --from is above --to (see --help)\n" }
+  })
+}

@@ -1,6 +1,7 @@
 // The answers that are printed as text.
 import unicode
 import ./orders
+import ./plan { Plan }
 import ./quotes { Quantity, QuoteSheet }
 import ./wording
 
@@ -30,4 +31,12 @@ pub fn comparison(sheet: QuoteSheet, need: Quantity) -> Text {
 
   columns = unicode.format_table(rows, [:left, :right, :right, :right, :right, :right])
   "{sheet.part}: {need.with_commas()} needed\n{columns}{short}"
+}
+
+// Lists the cheapest order for every need in the plan.
+pub fn buying_guide(sheet: QuoteSheet, plan: Plan) -> Text {
+  rows = [wording.headings] + plan.rows.map(row => wording.cells(sheet, row))
+  var text = "{sheet.part}: {wording.needs(plan.range)} needed\n{unicode.format_table(rows, [])}"
+  if plan.unfilled is some(unfilled) { text.add("{wording.shortage(unfilled)}\n") }
+  text
 }
