@@ -2,6 +2,7 @@
 import cli
 import io
 import system
+import ./chart
 import ./curve { Needs }
 import ./orders
 import ./plan { Plan }
@@ -10,8 +11,15 @@ import ./reports
 
 // Finds the cheapest way to buy a part, from a JSON file of suppliers' quotes.
 type Command =
+  | chart(quotes: cli.FileOrDash, ChartOptions)    // draw the cost curves as SVG
   | guide(quotes: cli.FileOrDash, GuideOptions)    // list the cheapest order for each quantity
   | order(quotes: cli.FileOrDash, need: Quantity)  // compare the suppliers for one quantity
+
+data ChartOptions {
+  from: Quantity = 1,  // the smallest quantity needed
+  to: Quantity,        // the largest quantity needed
+  out: cli.File?,      // save the chart here, and don't print it
+} where from <= to, "--from is above --to"
 
 data GuideOptions {
   from: Quantity = 1,  // the smallest quantity needed
@@ -19,6 +27,7 @@ data GuideOptions {
 } where from <= to, "--from is above --to"
 
 Command is cli.Cli
+ChartOptions is cli.Cli { out as "-o --out" }
 GuideOptions is cli.Cli
 
 // The ways that a run can fail. Each one holds the message for the user.
@@ -35,18 +44,32 @@ fn load(file: cli.FileOrDash, need: Quantity) -> QuoteSheet {
   sheet
 }
 
-fn print(text: Str) {
-  io.with_stdout(add => add(text)) catch e { fail Failure.write_failed("{e}") }
+fn write(out: Path?, text: Str) {
+  io.save_or_print(out, add => add(text)) catch e { fail Failure.write_failed("{e}") }
+}
+
+fn refuse_to_overwrite(input: Path, out: Path) {
+  is_same = io.is_same_file(input, out) catch e { fail Failure.write_failed("{e}") }
+  if is_same { fail Failure.bad_input("--out is the file of quotes") }
 }
 
 fn run(command: Command) {
   match command {
+    :chart(file, options) => {
+      sheet = load(file, options.from)
+      if file.path() is some(input) and options.out is some(out) {
+        refuse_to_overwrite(input, out.path())
+      }
+
+      plan = Plan(sheet.quotes, Needs { first: options.from, last: options.to })
+      write(options.out?.path(), chart.draw(sheet, plan))
+    }
     :guide(file, options) => {
       sheet = load(file, options.from)
       plan = Plan(sheet.quotes, Needs { first: options.from, last: options.to })
-      print(reports.buying_guide(sheet, plan))
+      write(none, reports.buying_guide(sheet, plan))
     }
-    :order(file, need) => print(reports.comparison(load(file, need), need))
+    :order(file, need) => write(none, reports.comparison(load(file, need), need))
   }
 }
 

@@ -64,3 +64,18 @@ test "guide lists the order for each need, and where the stock ends" with scenar
       == CommandResult { exit_code: 2, stderr: "pricebreak: --from is above --to (see --help)\n" }
   })
 }
+
+test "chart prints or saves the same picture, but never over the quotes" with scenarios {
+  with_tool(() => {
+    printed = run_command("chart in.json --to 1000")
+    expect printed.exit_code == 0 and printed.stdout.starts_with("<svg ")
+    expect run_command("chart in.json --to 1000 -o out.svg") == CommandResult {}
+    expect scenarios.read_file("out.svg") == printed.stdout
+
+    expect run_command("chart in.json --to 1000 -o ./in.json")
+      == CommandResult { exit_code: 2, stderr: "pricebreak: --out is the file of quotes\n" }
+    expect scenarios.read_file("in.json") == example
+    expect run_command("chart in.json --to 1000 -o missing/out.svg").exit_code == 3
+    expect run_command("chart in.json --from 2 --to 1").exit_code == 2
+  })
+}

@@ -1,0 +1,79 @@
+// Lays out the chart from top to bottom.
+import markup
+import ./palette { supplier_color }
+import ./plan { Plan }
+import ./plot { Frame }
+import ./quotes { QuoteSheet }
+import ./svg
+import ./wording
+
+const margin = 44.0
+const usual_width = 1_120.0
+const line_height = 22.0
+
+// A legend entry's sample is drawn from the origin to 22 pixels right of it.
+data LegendEntry { sample: Html, label: Text }
+
+fn LegendEntry.width(self) -> F64 { 46.0 + svg.text_width(@label) }
+
+pub fn draw(sheet: QuoteSheet, plan: Plan) -> Text {
+  require plan.stretches.size > 0
+
+  title = "Cheapest way to buy: {sheet.part}"
+  entries = legend_entries(sheet, plan)
+
+  // The page widens for long names, so that nothing is cut off.
+  widths = entries.map(entry => entry.width()) + [svg.text_width(title, 22.0)]
+  width = max(usual_width, (widths.max() else 0.0).ceil() + 2.0 * margin)
+
+  subtitle = "Total cost with shipping, for a need of {wording.needs(plan.range)}. Both axes are logarithmic."
+  var parts: List<Html> = [
+    svg.text("title", margin, 46.0, title),
+    svg.text("quiet", margin, 68.0, subtitle),
+  ]
+  legend_bottom = add_legend(edit parts, entries, 96.0, width - margin)
+
+  frame = Frame(sheet, plan, margin, width - margin, legend_bottom + 24.0)
+  if plan.unfilled is some(unfilled) { parts.push(frame.band("unfilled", unfilled)) }
+  parts.push(plot.axes(sheet, plan, frame))
+  parts.push(plot.lines(sheet, plan, frame))
+  svg.document(title, width, frame.bottom_of_axis() + margin, parts)
+}
+
+fn legend_entries(sheet: QuoteSheet, plan: Plan) -> List<LegendEntry> {
+  var entries = List<LegendEntry>()
+  for supplier, quote in sheet.quotes {
+    class = if plan.stretches.any(stretch => stretch.supplier == supplier) {
+      "best"
+    } else {
+      "supplier"
+    }
+
+    sample = svg.colored(supplier_color(supplier), svg.path(class, "M0 0H22"))
+    entries.push(LegendEntry { sample, label: quote.supplier })
+  }
+
+  if plan.unfilled is some(unfilled) {
+    sample = svg.rect("unfilled", 0.0, -7.0, 22.0, 14.0)
+    entries.push(LegendEntry { sample, label: "Out of stock from {unfilled.first.with_commas()}" })
+  }
+
+  entries
+}
+
+// Wraps the entries as words are wrapped, and returns the middle of the last line.
+fn add_legend(edit parts: List<Html>, entries: [LegendEntry], top: F64, right: F64) -> F64 {
+  var x = margin, y = top
+  for entry in entries {
+    if x + entry.width() > right {
+      x = margin
+      y += line_height
+    }
+
+    parts.push("<g transform='translate({svg.number(x)} {svg.number(y)})'>{entry.sample}</g>")
+    parts.push(svg.text("legend", x + 28.0, y + 4.0, entry.label))
+    x += entry.width()
+  }
+
+  y
+}

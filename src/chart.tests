@@ -1,0 +1,68 @@
+import ./curve { Needs }
+import ./model { Market, plain_quote }
+import ./quotes { Quantity, Quote, max_quantity }
+
+fn drawn(quotes: [Quote], first: Quantity, last: Quantity) -> Text {
+  draw(QuoteSheet { part: "Bolt", quotes }, Plan(quotes, Needs { first, last }))
+}
+
+// The chart has one element on each line, and these are the ones after the legend.
+fn plotted(image: Str, class: Str) -> List<Text> {
+  image.lines().filter_map(line => {
+    is_wanted = line.contains("class='{class}'") and not line.contains("translate")
+    if is_wanted { Text(line) } else { none }
+  })
+}
+
+fn attribute(element: Str, name: Str) -> Text {
+  rest = element.cut_text(" {name}='").1 else panic("the element has that attribute")
+  rest.cut('\'').0
+}
+
+fn coordinate(text: Str) -> F64 { text.to_float() else panic("that's a number") }
+
+// Returns the height at each step of a staircase.
+fn heights(element: Str) -> List<F64> {
+  outline = attribute(element, "d").replace(" ", "V")
+  outline.split('V').list()[1..].map(step => coordinate(step.cut('H').0))
+}
+
+fn near_and_far() -> List<Quote> {
+  far = plain_quote("Far", [(1, 0.5), (100, 0.4)])
+  [plain_quote("Near", [(1, 1)]), Quote { ..far, shipping: 10, stock: 900 }]
+}
+
+test "the line takes each supplier's color in turn" {
+  lines = plotted(drawn(near_and_far(), 1, 1_000), "best")
+  expect lines.map(line => attribute(line, "stroke")) == [0, 1, 0].map(n => supplier_color(n))
+}
+
+test "the drawn line never falls" (market: Market) {
+  quotes = market.quotes()
+  if model.lowest_cents(quotes, 1) is none { return }
+  line = plotted(drawn(quotes, 1, model.max_need), "best").flat_map(element => heights(element))
+  expect line.size > 0 and line.map(y => -y).is_sorted()
+}
+
+test "needs that nobody can fill are marked" {
+  image = drawn(near_and_far()[1..], 1, 1_000)
+  expect plotted(image, "unfilled").size == 1 and image.contains(">Out of stock from 901<")
+  expect plotted(drawn(near_and_far(), 1, 1_000), "unfilled").is_empty()
+}
+
+test "names can't add markup" {
+  image = drawn([plain_quote("<b>R&D</b>", [(1, 1)])], 1, 10)
+  expect image.contains("&lt;b&gt;R&amp;D") and not image.contains("<b>")
+}
+
+test "free parts, the dearest parts and the narrowest ranges all have a place on the axes" {
+  quote = Quote {
+    ..plain_quote("A", [(1, each(0, 0.000001, 10_000_000))]),
+    pack: each(1, 999_999_999),
+  }
+
+  (first, last) = each((1, 1), (1, max_quantity), (max_quantity, max_quantity))
+  image = drawn([quote], first, last)
+  expect not image.contains("NaN") and not image.contains("inf")
+  expect heights(plotted(image, "best")[0]).all(y => 100.0 < y < 700.0)
+}
