@@ -1,5 +1,6 @@
 // Lays out the chart from top to bottom.
 import markup
+import ./crossovers { Labels }
 import ./palette { supplier_color }
 import ./plan { Plan }
 import ./plot { Frame }
@@ -33,10 +34,13 @@ pub fn draw(sheet: QuoteSheet, plan: Plan) -> Text {
   ]
   legend_bottom = add_legend(edit parts, entries, 96.0, width - margin)
 
-  frame = Frame(sheet, plan, margin, width - margin, legend_bottom + 24.0)
+  var frame = Frame(sheet, plan, margin, width - margin, legend_bottom + 24.0)
+  labels = Labels(plan, frame)
+  frame.move_down(labels.height())
   if plan.unfilled is some(unfilled) { parts.push(frame.band("unfilled", unfilled)) }
   parts.push(plot.axes(sheet, plan, frame))
   parts.push(plot.lines(sheet, plan, frame))
+  parts.push(labels.draw(sheet, frame))
   svg.document(title, width, frame.bottom_of_axis() + margin, parts)
 }
 
@@ -51,6 +55,11 @@ fn legend_entries(sheet: QuoteSheet, plan: Plan) -> List<LegendEntry> {
 
     sample = svg.colored(supplier_color(supplier), svg.path(class, "M0 0H22"))
     entries.push(LegendEntry { sample, label: quote.supplier })
+  }
+
+  if plan.stretches.size > 1 {
+    sample = svg.colored("#5d6b78", svg.dot("crossing", 16.0, 0.0, 4.0))
+    entries.push(LegendEntry { sample, label: "Cheapest from the quantity above it" })
   }
 
   if plan.unfilled is some(unfilled) {
@@ -70,7 +79,7 @@ fn add_legend(edit parts: List<Html>, entries: [LegendEntry], top: F64, right: F
       y += line_height
     }
 
-    parts.push("<g transform='translate({svg.number(x)} {svg.number(y)})'>{entry.sample}</g>")
+    parts.push(svg.placed(x, y, entry.sample))
     parts.push(svg.text("legend", x + 28.0, y + 4.0, entry.label))
     x += entry.width()
   }

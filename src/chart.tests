@@ -66,3 +66,31 @@ test "free parts, the dearest parts and the narrowest ranges all have a place on
   expect not image.contains("NaN") and not image.contains("inf")
   expect heights(plotted(image, "best")[0]).all(y => 100.0 < y < 700.0)
 }
+
+fn captions(image: Str, class: Str) -> List<Text> {
+  plotted(image, class).map(line => Text(line.trim_suffix("</text>").cut_last('>').1 else ""))
+}
+
+// These two trade places twice in every fifty.
+fn tens_and_twenty_fives() -> List<Quote> {
+  [10, 25].map(pack => Quote { ..plain_quote("Packs of {pack}", [(1, 1)]), pack })
+}
+
+test "each crossover is labeled with its first whole quantity, where the color changes" {
+  image = drawn(near_and_far(), 1, 1_000)
+  expect captions(image, "crossover middle") == ["21", "901"]
+  starts = plotted(image, "best")[1..].map(line => Text(attribute(line, "d")[1..].cut(' ').0))
+  expect plotted(image, "crossing").map(dot => attribute(dot, "cx")) == starts
+}
+
+test "many labels stand upright before any is left out" {
+  few = drawn(tens_and_twenty_fives(), 1, 100)
+  expect captions(few, "crossover middle") == ["21", "26", "71", "76"]
+  expect not few.contains("rotate")
+
+  many = drawn(tens_and_twenty_fives(), 1, 1_000)
+  expect captions(many, "crossover middle").size == 40 and many.contains("rotate(-90)")
+
+  crowded = captions(drawn(tens_and_twenty_fives(), 1, 10_000), "crossover middle")
+  expect crowded[..2] == ["21", "26"] and 20 < crowded.size < 50
+}

@@ -51,6 +51,11 @@ pub fn Frame.top(self) -> F64 { @cents.end }
 pub fn Frame.bottom(self) -> F64 { @cents.start }
 pub fn Frame.bottom_of_axis(self) -> F64 { @bottom() + axis_height }
 
+pub fn Frame.move_down(edit self, distance: F64) {
+  @cents.start += distance
+  @cents.end += distance
+}
+
 // Fills the plot's height over these needs. Even a single need in a million stays visible.
 pub fn Frame.band(self, class: Str, needs: Needs) -> Html {
   left = @needs.at(needs.first)

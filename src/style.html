@@ -11,4 +11,8 @@ path { fill: none; stroke-linejoin: round }
 .supplier { stroke-width: 1.2; stroke-opacity: .5 }
 .best { stroke-width: 3.5 }
 .unfilled { fill: #edf0f2 }
+.leader { stroke-width: .8; stroke-opacity: .6 }
+.crossing { fill: #fff; stroke-width: 2 }
+.tag { stroke: none; rx: 3px }
+.crossover { font-size: 11px; font-weight: bold; fill: #fff }
 </style>

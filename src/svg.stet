@@ -23,6 +23,16 @@ pub fn rect(class: Str, x: F64, y: F64, width: F64, height: F64) -> Html {
 
 pub fn path(class: Str, outline: Str) -> Html { "<path class='{class}' d='{outline}'/>\n" }
 
+pub fn dot(class: Str, x: F64, y: F64, radius: F64) -> Html {
+  "<circle class='{class}' cx='{number(x)}' cy='{number(y)}' r='{number(radius)}'/>\n"
+}
+
+// Moves the content's origin to this point. Upright content reads from the bottom up.
+pub fn placed(x: F64, y: F64, content: Html, is_upright: Bool = false) -> Html {
+  turn = if is_upright { " rotate(-90)" } else { "" }
+  "<g transform='translate({number(x)} {number(y)}){turn}'>{content}</g>\n"
+}
+
 // Shapes take this color wherever the style gives them none.
 pub fn colored(color: Str, content: Html) -> Html {
   "<g fill='{color}' stroke='{color}'>{content}</g>\n"
