@@ -5,6 +5,7 @@ import ./palette { supplier_color }
 import ./plan { Plan }
 import ./plot { Frame }
 import ./quotes { QuoteSheet }
+import ./shading
 import ./svg
 import ./wording
 
@@ -39,6 +40,7 @@ pub fn draw(sheet: QuoteSheet, plan: Plan) -> Text {
   frame.move_down(labels.height())
   if plan.unfilled is some(unfilled) { parts.push(frame.band("unfilled", unfilled)) }
   parts.push(plot.axes(sheet, plan, frame))
+  parts.push(shading.draw(sheet, plan, frame))
   parts.push(plot.lines(sheet, plan, frame))
   parts.push(labels.draw(sheet, frame))
   svg.document(title, width, frame.bottom_of_axis() + margin, parts)
@@ -60,6 +62,15 @@ fn legend_entries(sheet: QuoteSheet, plan: Plan) -> List<LegendEntry> {
   if plan.stretches.size > 1 {
     sample = svg.colored("#5d6b78", svg.dot("crossing", 16.0, 0.0, 4.0))
     entries.push(LegendEntry { sample, label: "Cheapest from the quantity above it" })
+  }
+
+  if plan.rows.any(row => row.is_overbuying()) {
+    band = svg.rect("overbuy", 0.0, -7.0, 22.0, 14.0)
+    entries.push(LegendEntry { sample: band, label: "Overbuying pays" })
+    entries.push(LegendEntry {
+      sample: svg.path("saving", "M0 6L22 -6V6Z"),
+      label: "What it saves",
+    })
   }
 
   if plan.unfilled is some(unfilled) {

@@ -94,3 +94,22 @@ test "many labels stand upright before any is left out" {
   crowded = captions(drawn(tens_and_twenty_fives(), 1, 10_000), "crossover middle")
   expect crowded[..2] == ["21", "26"] and 20 < crowded.size < 50
 }
+
+test "the band runs from the first need where overbuying pays to the price break" {
+  // The axis ends after the last need, so from 1 to 999 it has three equal decades.
+  image = drawn(near_and_far(), 1, 999)
+  area = plotted(image, "area")[0]
+  place = coordinate(attribute(area, "x"))
+  decade = coordinate(attribute(area, "width")) / 3.0
+
+  [band] = plotted(image, "overbuy") else panic("there's one band")
+  left = coordinate(attribute(band, "x"))
+  expect (left - (place + decade * F64(81).log10())).abs() < 0.2
+  expect (left + coordinate(attribute(band, "width")) - (place + decade * 2.0)).abs() < 0.2
+  expect image.contains(">Buy 100<") and plotted(image, "saving").size == 1
+}
+
+test "nothing is shaded where there's no discount" {
+  image = drawn(near_and_far(), 1, 80)
+  expect plotted(image, "overbuy").is_empty() and not image.contains("Overbuying pays")
+}

@@ -62,6 +62,9 @@ pub fn Frame.band(self, class: Str, needs: Needs) -> Html {
   svg.rect(class, left, @top(), max(@needs.at(needs.last + 1) - left, 1.0), plot_height)
 }
 
+// Hides whatever rises above the plot. `axes` defines the area.
+pub fn clipped(content: Html) -> Html { "<g clip-path='url(#plot)'>\n{content}</g>\n" }
+
 // Returns the outline of a cost across these needs, which ends where there's no longer a cost.
 pub fn Frame.outline(self, needs: Needs, cost_at: fn(Quantity) -> Money?) -> Text {
   if cost_at(needs.first) is none { return "" }
@@ -75,7 +78,8 @@ pub fn Frame.outline(self, needs: Needs, cost_at: fn(Quantity) -> Money?) -> Tex
 }
 
 pub fn axes(sheet: QuoteSheet, plan: Plan, frame: Frame) -> Html {
-  var parts = List<Html>()
+  area = frame.band("area", plan.range)
+  var parts: List<Html> = ["<clipPath id='plot'>{area}</clipPath>\n"]
   label_width = svg.text_width(plan.range.last.with_commas())
   for need in frame.needs.ticks(plan.range.last, label_width + 8.0) {
     x = frame.needs.at(need)
@@ -119,5 +123,5 @@ pub fn lines(sheet: QuoteSheet, plan: Plan, frame: Frame) -> Html {
     thick.push(svg.colored(supplier_color(stretch.supplier), svg.path("best", outline)))
   }
 
-  "<clipPath id='plot'>{frame.band("", plan.range)}</clipPath><g clip-path='url(#plot)'>{thin}</g>\n{thick}"
+  Html.join([clipped(Html.join(thin)), Html.join(thick)])
 }

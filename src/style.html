@@ -15,4 +15,7 @@ path { fill: none; stroke-linejoin: round }
 .crossing { fill: #fff; stroke-width: 2 }
 .tag { stroke: none; rx: 3px }
 .crossover { font-size: 11px; font-weight: bold; fill: #fff }
+.overbuy { fill: #ffb81c; fill-opacity: .17 }
+.saving { fill: #f5a300; fill-opacity: .8 }
+.advice { font-size: 11px; font-weight: bold; fill: #8a5a00 }
 </style>
