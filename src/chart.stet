@@ -1,6 +1,7 @@
 // Lays out the chart from top to bottom.
 import markup
 import ./crossovers { Labels }
+import ./listing { Listing }
 import ./palette { supplier_color }
 import ./plan { Plan }
 import ./plot { Frame }
@@ -23,9 +24,11 @@ pub fn draw(sheet: QuoteSheet, plan: Plan) -> Text {
 
   title = "Cheapest way to buy: {sheet.part}"
   entries = legend_entries(sheet, plan)
+  listing = Listing(sheet, plan)
 
   // The page widens for long names, so that nothing is cut off.
-  widths = entries.map(entry => entry.width()) + [svg.text_width(title, 22.0)]
+  widths =
+    entries.map(entry => entry.width()) + [svg.text_width(title, 22.0), listing.least_width()]
   width = max(usual_width, (widths.max() else 0.0).ceil() + 2.0 * margin)
 
   subtitle = "Total cost with shipping, for a need of {wording.needs(plan.range)}. Both axes are logarithmic."
@@ -43,7 +46,23 @@ pub fn draw(sheet: QuoteSheet, plan: Plan) -> Text {
   parts.push(shading.draw(sheet, plan, frame))
   parts.push(plot.lines(sheet, plan, frame))
   parts.push(labels.draw(sheet, frame))
-  svg.document(title, width, frame.bottom_of_axis() + margin, parts)
+
+  var y = frame.bottom_of_axis() + 14.0
+  if labels.shown.size < plan.stretches.size - 1 {
+    count = (plan.stretches.size - 1).with_commas()
+    parts.push(
+      svg.text(
+        "quiet",
+        margin,
+        y,
+        "There's no room above for all {count} crossovers. Each begins a row here.",
+      )
+    )
+    y += 10.0
+  }
+
+  parts.push(listing.draw(plan, margin, y, width - 2.0 * margin))
+  svg.document(title, width, y + listing.height() + margin, parts)
 }
 
 fn legend_entries(sheet: QuoteSheet, plan: Plan) -> List<LegendEntry> {
@@ -61,7 +80,7 @@ fn legend_entries(sheet: QuoteSheet, plan: Plan) -> List<LegendEntry> {
 
   if plan.stretches.size > 1 {
     sample = svg.colored("#5d6b78", svg.dot("crossing", 16.0, 0.0, 4.0))
-    entries.push(LegendEntry { sample, label: "Cheapest from the quantity above it" })
+    entries.push(LegendEntry { sample, label: "Crossover" })
   }
 
   if plan.rows.any(row => row.is_overbuying()) {

@@ -113,3 +113,24 @@ test "nothing is shaded where there's no discount" {
   image = drawn(near_and_far(), 1, 80)
   expect plotted(image, "overbuy").is_empty() and not image.contains("Overbuying pays")
 }
+
+test "the table under the plot gives the order for each range" {
+  image = drawn(near_and_far(), 1, 900)
+  expect captions(image, "cell").join("|")
+    == [
+      "1–20|Near|1–20|$1.00|$1.00–$20.00",
+      "21–80|Far|21–80|$0.50|$20.50–$50.00",
+      "81–99|Far|100|$0.40|$50.00|up to $9.50",
+      "100–900|Far|100–900|$0.40|$50.00–$370.00",
+    ].join("|")
+  expect not image.contains("no room")
+}
+
+test "crossovers that don't fit above the plot are all in the table" {
+  image = drawn(tens_and_twenty_fives(), 1, 10_000)
+  expect image.contains("all 400 crossovers")
+  firsts = Set.of(captions(image, "cell").map(cell => Text(cell.cut_text("–").0)))
+  for start in 0..10_000 by 50 {
+    expect firsts.has((start + 21).with_commas()) and firsts.has((start + 26).with_commas())
+  }
+}

@@ -81,7 +81,7 @@ pub fn axes(sheet: QuoteSheet, plan: Plan, frame: Frame) -> Html {
   area = frame.band("area", plan.range)
   var parts: List<Html> = ["<clipPath id='plot'>{area}</clipPath>\n"]
   label_width = svg.text_width(plan.range.last.with_commas())
-  for need in frame.needs.ticks(plan.range.last, label_width + 8.0) {
+  for need in frame.needs.ticks(plan.range.last, label_width + 4.0) {
     x = frame.needs.at(need)
     parts.push(svg.line("grid", x, frame.top(), x, frame.bottom() + 5.0))
     parts.push(svg.text("quiet middle", x, frame.bottom() + 19.0, need.with_commas()))

@@ -3,6 +3,7 @@ text { font: 12px Helvetica, Arial, sans-serif; fill: #22303c; stroke: none }
 path { fill: none; stroke-linejoin: round }
 .paper { fill: #fff }
 .title { font-size: 22px; font-weight: bold }
+.heading { font-weight: bold }
 .quiet { fill: #5d6b78 }
 .middle { text-anchor: middle }
 .end { text-anchor: end }
