@@ -134,3 +134,9 @@ test "crossovers that don't fit above the plot are all in the table" {
     expect firsts.has((start + 21).with_commas()) and firsts.has((start + 26).with_commas())
   }
 }
+
+test "a large saving fits in the plot" {
+  image = drawn([plain_quote("A", [(1, 1), (100, 0.05)])], 1, 100)
+  top = coordinate(attribute(plotted(image, "area")[0], "y"))
+  expect heights(plotted(image, "saving")[0]).all(y => y > top)
+}

@@ -11,9 +11,6 @@ import ./svg
 const thickness = 17.0
 const gap = 3.0
 
-// The room for a label's leader to slant across to its quantity.
-const leader_height = 20.0
-
 // Labels are turned upright if there are too many to lie side by side.
 pub data Labels { shown: List<Stretch>, is_upright: Bool }
 
@@ -48,10 +45,15 @@ fn Labels.width_and_height(self, stretch: Stretch) -> (F64, F64) {
   if @is_upright { (thickness, length(stretch)) } else { (length(stretch), thickness) }
 }
 
+// The room for a label's leader to slant across to its quantity. A crowd needs more, to fan out.
+fn Labels.leader_height(self) -> F64 {
+  if @is_upright { 64.0 } else { 20.0 }
+}
+
 // Returns the room that the labels take above the plot. The last one is the longest.
 pub fn Labels.height(self) -> F64 {
   last = @shown.last() else return 0.0
-  @width_and_height(last).1 + leader_height
+  @width_and_height(last).1 + @leader_height()
 }
 
 pub fn Labels.draw(self, sheet: QuoteSheet, frame: Frame) -> Html {
@@ -66,7 +68,7 @@ pub fn Labels.draw(self, sheet: QuoteSheet, frame: Frame) -> Html {
     y = frame.cents.at(
       suggested_order(sheet.quotes[stretch.supplier], stretch.needs.first).cost.units
     )
-    foot = frame.top() - leader_height
+    foot = frame.top() - @leader_height()
     marks: List<Html> = [
       svg.line("leader", middle, foot, x, frame.top()),
       svg.line("leader", x, frame.top(), x, y),

@@ -1,6 +1,6 @@
 // Amber is left out, since it marks overbuying. Each color is dark enough to carry white text.
 const colors: List<Text> = [
-  "#1769b5", "#c8372d", "#12855f", "#7d46b8", "#3c4650", "#c2378d", "#0b8599", "#7a5230",
+  "#1769b5", "#c8372d", "#12855f", "#7d46b8", "#3c4650", "#c2378d", "#6f7a12", "#7a5230",
 ]
 
 // Past the list, hues step by the golden angle, which keeps neighbors apart.

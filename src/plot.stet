@@ -20,13 +20,16 @@ const axis_height = 46.0
 pub data Frame { needs: Scale, cents: Scale, top_cost: Money }
 
 pub fn Frame.new(sheet: QuoteSheet, plan: Plan, left: F64, right: F64, top: F64) -> Frame {
-  first = plan.stretches[0]
-  last = plan.stretches[plan.stretches.size - 1]
+  first = plan.rows[0]
   lowest = suggested_order(sheet.quotes[first.supplier], first.needs.first).cost
-  highest = suggested_order(sheet.quotes[last.supplier], last.needs.last).cost
+  var highest = lowest
+  for row in plan.rows {
+    cost = suggested_order(sheet.quotes[row.supplier], row.needs.last).cost
+    highest = max(highest, cost + row.most_saved)
+  }
 
-  // The room above the line is for the suppliers that cost more.
-  top_cost = highest + highest.div(2, :up) + 0.01
+  // The room above the line and its savings is for the suppliers that cost more.
+  top_cost = highest + highest.div(3, :up) + 0.01
   axis_left = left + svg.text_width(wording.money(sheet, top_cost)) + 8.0
   Frame {
     needs: Scale {
@@ -36,7 +39,7 @@ pub fn Frame.new(sheet: QuoteSheet, plan: Plan, left: F64, right: F64, top: F64)
       end: right,
     },
     cents: Scale {
-      low: scale.drawn_value(lowest.units) * 0.7,
+      low: scale.drawn_value(lowest.units) * 0.8,
       high: F64(top_cost.units),
       start: top + plot_height,
       end: top,

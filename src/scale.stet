@@ -29,6 +29,7 @@ pub fn Scale.ticks(self, top: Int, gap: F64) -> List<Int> {
     for factor in [5, 2, 1] {
       if ticks.size >= 4 or factor > top / power { continue }
       step = power * factor
+      ticks.clear()
       for count in reverse max(top / step - 20, 1)..=top / step {
         @add_tick(edit ticks, count * step, gap)
       }
