@@ -62,3 +62,9 @@ test "a millionth off the price repays the shipping at an exact quantity" {
   expect traced([near, far], 1, max_quantity)
     == [(1, 500_005_000, 0), (500_005_001, max_quantity, 1)]
 }
+
+test "a larger pack whose waste only ever equals a rival's shipping is traced at once" {
+  tens = Quote { ..plain_quote("Tens", [(1, 1)]), pack: 10 }
+  fives = Quote { ..plain_quote("Fives", [(1, 1)]), pack: 5, shipping: 5 }
+  expect traced([tens, fives], 1, max_quantity) == [(1, max_quantity, 0)]
+}

@@ -73,7 +73,7 @@ fn matches_every_order(
 
 // Compares costs before rounding, allowing for the most that the leader's packs can add.
 fn undercuts(leader: Quote, own_tier: Size, rival: Quote, tier: Size, quantity: Quantity) -> Bool {
-  spare = if rival.pack % leader.pack == 0 { 0 } else { leader.pack - 1 }
+  spare = leader.pack - leader.pack.gcd(rival.pack)
   unrounded(leader, own_tier, quantity + spare) <= unrounded(rival, tier, quantity)
 }
 
@@ -110,8 +110,20 @@ proof fn undercut_is_an_order(
     and own.cost.units <= orders.invoice(rival, tier, quantity)
 
   matching = quantity.round_up(leader.pack)
-  prove if rival.pack % leader.pack == 0 { matching == quantity }
+  step = leader.pack.gcd(rival.pack)
+  prove quantity % step == 0
+  prove matching % step == 0
+  multiples_are_apart(matching, quantity + leader.pack, step)
   prove orders.sells(leader, order.tier, matching)
   prove unrounded(leader, order.tier, matching) <= unrounded(rival, tier, quantity)
   prove orders.invoice(leader, order.tier, matching) <= orders.invoice(rival, tier, quantity)
+}
+
+proof fn multiples_are_apart(low: Int, high: Int, step: Int) {
+  require 0 <= low < high, step > 0, low % step == 0, high % step == 0
+  claim low + step <= high
+
+  prove low / step < high / step
+
+  mul_monotonic(low / step + 1, high / step, step)
 }
