@@ -29,6 +29,16 @@ END
 expect_exit 0 "$PROGRAM" order quotes.json 90
 expect_text out '$50.00'
 
+expect_exit 0 "$PROGRAM" guide - --to 1000 < quotes.json
+expect_text out 'up to $9.50'
+
+expect_exit 0 "$PROGRAM" chart quotes.json --to 1000 -o chart.svg
+expect_text chart.svg '>21</text>'
+expect_exit 0 "$PROGRAM" chart quotes.json --to 1000
+cmp out chart.svg
+
+expect_exit 2 "$PROGRAM" chart quotes.json --to 1000 -o quotes.json
+expect_exit 3 "$PROGRAM" chart quotes.json --to 1000 -o missing/chart.svg
 expect_exit 1 "$PROGRAM" order quotes.json 901
 expect_exit 2 "$PROGRAM" order missing 1
 expect_text err 'no such file or folder'
