@@ -64,8 +64,6 @@ fn last_win(quotes: [Quote], supplier: Size, range: Needs) -> Quantity {
 
   var last = range.first
   while last < range.last and surely_wins(quotes, supplier, last + 1, last + 1) {
-    invariant range.first <= last <= range.last and wins(quotes, supplier, range.first, last)
-
     next: Quantity = last + 1
     last = search.furthest(next, range.last, end => surely_wins(quotes, supplier, next, end))
   }
@@ -82,10 +80,6 @@ fn surely_wins(quotes: [Quote], supplier: Size, first: Quantity, last: Quantity)
 
   if best_order(quotes[supplier], last) is none { return false }
   for position, rival in quotes {
-    invariant every seen in quotes[..position], need: Quantity {
-      if first <= need <= last { is_no_dearer(quotes[supplier], seen, need) }
-    }
-
     if position != supplier and not surely_no_dearer(quotes[supplier], rival, first, last) {
       return false
     }

@@ -71,13 +71,6 @@ pub fn best_order(quote: Quote, need: Quantity) -> Order? {
 
   var best: Order? = none
   for tier in 0..quote.breaks.size {
-    invariant if best is some(order) { is_sound(order, quote, need) }
-    invariant every earlier in 0..tier, quantity: Int {
-      if quantity >= need and sells(quote, earlier, quantity) {
-        best is some(order) and order.cost.units <= invoice(quote, earlier, quantity)
-      }
-    }
-
     order = order_in_tier(quote, tier, need) else continue
     if best is not some(leader) or order.cost < leader.cost { best = order }
   }
@@ -95,10 +88,6 @@ pub fn just_enough(quote: Quote, need: Quantity) -> Order? {
   }
 
   for tier in 0..quote.breaks.size {
-    invariant every earlier in 0..tier, quantity: Int {
-      quantity < need or not sells(quote, earlier, quantity)
-    }
-
     if order_in_tier(quote, tier, need) is some(order) { return order }
   }
 

@@ -61,6 +61,8 @@ pub fn last_alike(quotes: [Quote], range: Needs) -> Quantity {
     if range.first < last {
       same_tiers_between(quotes, range.first, need, last)
       keeps_paying(quotes, range.first, need)
+
+      // If it paid in the middle, it would still pay at the end.
       keeps_paying(quotes, need, last)
     }
   }
@@ -90,6 +92,7 @@ proof fn keeps_paying(quotes: [Quote], first: Quantity, last: Quantity) {
     }
   }
 
+  // The discounted order is past the next break, so it covers the later need too.
   prove every quote in quotes {
     if best_order(quote, first) is some(order) and beats_just_enough(quotes, first, order.cost) {
       best_order(quote, last) is some(later) and later.cost <= order.cost

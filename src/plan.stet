@@ -46,8 +46,11 @@ fn rows_of(quotes: [Quote], stretch: Stretch) -> List<Row> {
 
     // A larger need never gets an earlier tier, so this finds where the tier ends.
     tier = suggested_order(quote, first).tier
-    tier_end =
-      search.furthest(first, stretch.needs.last, need => suggested_order(quote, need).tier == tier)
+    tier_end = search.furthest(
+      first,
+      stretch.needs.last,
+      need => orders.best_order(quote, need)?.tier == tier,
+    )
     last = overbuying.last_alike(quotes, Needs { first, last: tier_end })
 
     // The saving only grows up to `last`, since no supplier reaches a price break before then.

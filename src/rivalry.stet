@@ -45,13 +45,6 @@ fn matches_every_order(
   if first < max(leader.breaks[order.tier].quantity, leader.minimum) { return false }
 
   for tier, offered in rival.breaks {
-    invariant every earlier in 0..tier, quantity: Quantity {
-      if first <= quantity <= last and orders.sells(rival, earlier, quantity) {
-        undercuts(leader, order.tier, rival, earlier, first)
-          and undercuts(leader, order.tier, rival, earlier, last)
-      }
-    }
-
     if offered.quantity > last { continue }
     if rival.breaks.get(tier + 1) is some(next) and next.quantity <= first { continue }
     if not undercuts(leader, order.tier, rival, tier, first) { return false }
@@ -111,19 +104,11 @@ proof fn undercut_is_an_order(
 
   matching = quantity.round_up(leader.pack)
   step = leader.pack.gcd(rival.pack)
-  prove quantity % step == 0
-  prove matching % step == 0
   multiples_are_apart(matching, quantity + leader.pack, step)
   prove orders.sells(leader, order.tier, matching)
-  prove unrounded(leader, order.tier, matching) <= unrounded(rival, tier, quantity)
-  prove orders.invoice(leader, order.tier, matching) <= orders.invoice(rival, tier, quantity)
 }
 
 proof fn multiples_are_apart(low: Int, high: Int, step: Int) {
   require 0 <= low < high, step > 0, low % step == 0, high % step == 0
   claim low + step <= high
-
-  prove low / step < high / step
-
-  mul_monotonic(low / step + 1, high / step, step)
 }
