@@ -22,3 +22,18 @@
 4. The best cost never falls as the needed quantity rises.
 5. Each crossover is labeled with the first whole quantity at which it holds, and none is missed.
 6. A quantity is shaded exactly when buying extra saves me money.
+
+## Other rules
+
+- Where several suppliers tie at the start of the range or at a crossover, the first one listed wins.
+  `order` lists ties in that order too, so its top line may be another supplier than the chart's, at
+  the same cost.
+- Of a supplier's orders that cost the same, the smallest is suggested.
+- A price may rise at a later break, and is charged as quoted.
+- Quotes are refused for an unknown field, breaks that are out of order, too many decimals, a blank
+  name, a control character in a name, or two suppliers whose names differ only in case.
+- A chart is never saved over the file of quotes that was named.
+- If the stock ends inside the range, the chart grays out the rest, and the exit code is still 0.
+- When there are too many crossovers to label above the plot (about 48), it labels those that fit and
+  says so. The table under it always has them all.
+- A cost of zero is drawn where half a cent would be, since a logarithmic axis has no zero.
