@@ -30,7 +30,7 @@ pub fn Scale.ticks(self, top: Int, gap: F64) -> List<Int> {
       if ticks.size >= 4 or factor > top / power { continue }
       step = power * factor
       ticks.clear()
-      for count in reverse max(top / step - 20, 1)..=top / step {
+      for count in reverse max(top / step - 20, 0)..=top / step {
         @add_tick(edit ticks, count * step, gap)
       }
     }

@@ -13,6 +13,7 @@ test "ticks are as round and as many as there's room for" {
   expect axis(900, 1_100).ticks(1_100, 50.0) == [900, 950, 1_000, 1_050, 1_100]
   expect axis(105, 259).ticks(259, 26.0) == [120, 140, 160, 180, 200, 220, 240]
   expect axis(0, 10).ticks(10, 50.0) == [0, 1, 2, 5, 10]
+  expect axis(0, 1).ticks(1, 50.0) == [0, 1]
   expect axis(7, 8).ticks(7, 50.0) == [7]
 }
 
