@@ -42,6 +42,7 @@ spec fn is_traced(quotes: [Quote], range: Needs, found: [Stretch]) -> Bool {
   (found.size == 0 or found[0].needs.first == range.first)
     and (every stretch in found {
       stretch.needs.last <= range.last
+        and orders.is_first_cheapest(quotes, stretch.supplier, stretch.needs.first)
         and wins(quotes, stretch.supplier, stretch.needs.first, stretch.needs.last)
     })
     and every i in 1..found.size {

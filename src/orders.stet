@@ -69,6 +69,14 @@ pub fn best_order(quote: Quote, need: Quantity) -> Order? {
     }
   }
 
+  claim every tier: Int, quantity: Int {
+    if result is some(order)
+        and need <= quantity < order.quantity
+        and sells(quote, tier, quantity) {
+      order.cost.units < invoice(quote, tier, quantity)
+    }
+  }
+
   var best: Order? = none
   for tier in 0..quote.breaks.size {
     order = order_in_tier(quote, tier, need) else continue
@@ -104,7 +112,7 @@ pub proof fn supplier_cost_never_falls(quote: Quote, less: Quantity, more: Quant
 
 // Returns the position of the first quote with the lowest cost, or none if nobody has the stock.
 pub fn cheapest_supplier(quotes: [Quote], need: Quantity) -> Size? {
-  claim if result is some(winner) { is_cheapest(quotes, winner, need) }
+  claim if result is some(winner) { is_first_cheapest(quotes, winner, need) }
   claim if result is none {
     every quote in quotes { best_order(quote, need) is none }
   }
@@ -122,6 +130,12 @@ pub fn cheapest_supplier(quotes: [Quote], need: Quantity) -> Size? {
         and every seen in quotes[..supplier] {
           if best_order(seen, need) is some(other) { lowest <= other.cost }
         }
+    }
+
+    invariant if winner is some((leader, lowest)) {
+      every earlier in 0..leader {
+        if best_order(quotes[earlier], need) is some(other) { lowest < other.cost }
+      }
     }
 
     order = best_order(quote, need) else continue
@@ -149,6 +163,11 @@ pub spec fn is_cheapest(quotes: [Quote], supplier: Int, need: Quantity) -> Bool 
     and every rival in quotes {
       if best_order(rival, need) is some(other) { order.cost <= other.cost }
     }
+}
+
+pub spec fn is_first_cheapest(quotes: [Quote], supplier: Int, need: Quantity) -> Bool {
+  is_cheapest(quotes, supplier, need)
+    and every earlier in 0..supplier { not is_cheapest(quotes, earlier, need) }
 }
 
 // The best cost never falls as the need rises, even where the supplier changes.
