@@ -34,11 +34,12 @@ pub fn stretches(quotes: [Quote], range: Needs) -> List<Stretch> {
   found
 }
 
-spec fn end_of(range: Needs, found: [Stretch]) -> Int {
+// The first need after the stretches.
+pub spec fn end_of(range: Needs, found: [Stretch]) -> Int {
   if found.last() is some(stretch) { stretch.needs.last + 1 } else { range.first }
 }
 
-spec fn is_traced(quotes: [Quote], range: Needs, found: [Stretch]) -> Bool {
+pub spec fn is_traced(quotes: [Quote], range: Needs, found: [Stretch]) -> Bool {
   (found.size == 0 or found[0].needs.first == range.first)
     and (every stretch in found {
       stretch.needs.last <= range.last
@@ -51,7 +52,7 @@ spec fn is_traced(quotes: [Quote], range: Needs, found: [Stretch]) -> Bool {
     }
 }
 
-spec fn wins(quotes: [Quote], supplier: Int, first: Int, last: Int) -> Bool {
+pub spec fn wins(quotes: [Quote], supplier: Int, first: Int, last: Int) -> Bool {
   every need: Quantity {
     if first <= need <= last { is_cheapest(quotes, supplier, need) }
   }

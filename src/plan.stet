@@ -15,8 +15,41 @@ pub fn Row.is_overbuying(self) -> Bool { @most_saved > 0 }
 pub data Plan { range: Needs, stretches: List<Stretch>, rows: List<Row>, unfilled: Needs? }
 
 pub fn Plan.new(quotes: [Quote], range: Needs) -> Plan {
+  claim result.range == range and curve.is_traced(quotes, range, result.stretches)
+
+  // The rows cover the range once, up to any needs that are unfilled. So do the stretches.
+  claim divides(result.rows, range.first, result.filled_end())
+  claim curve.end_of(range, result.stretches) == result.filled_end()
+  claim if result.unfilled is some(unfilled) {
+    range.first <= unfilled.first and unfilled.last == range.last
+  }
+
+  // A need is unfilled exactly when no supplier has an order that covers it.
+  claim every need: Quantity {
+    if range.first <= need <= range.last {
+      (need < result.filled_end()) == can_be_filled(quotes, need)
+    }
+  }
+
+  claim every row in result.rows { is_right(quotes, row) }
+
+  // The table agrees with the line: a row is inside a stretch of its own supplier's.
+  claim every row in result.rows {
+    any stretch in result.stretches { is_inside(row, stretch) }
+  }
+
   stretches = curve.stretches(quotes, range)
-  rows = stretches.flat_map(stretch => rows_of(quotes, stretch))
+  var rows = List<Row>()
+  for i, stretch in stretches {
+    invariant divides(rows, range.first, curve.end_of(range, stretches[..i]))
+    invariant every row in rows { is_right(quotes, row) }
+    invariant every row in rows {
+      any other in stretches { is_inside(row, other) }
+    }
+
+    rows.append(rows_of(quotes, stretch))
+  }
+
   first = if stretches.last() is some(stretch) { stretch.needs.last + 1 } else { range.first }
   unfilled: Needs? = if first <= range.last { Needs { first, last: range.last } } else { none }
   Plan { range, stretches, rows, unfilled }
@@ -30,19 +63,15 @@ pub fn suggested_order(quote: Quote, need: Quantity) -> Order {
 }
 
 fn rows_of(quotes: [Quote], stretch: Stretch) -> List<Row> {
-  // The rows divide up the stretch, and each is right about overbuying for all of its needs.
+  proved require curve.wins(quotes, stretch.supplier, stretch.needs.first, stretch.needs.last)
   claim divides(result, stretch.needs.first, stretch.needs.last + 1)
-  claim every row in result {
-    row.supplier == stretch.supplier and is_marked_right(quotes, row)
-  }
+  claim every row in result { is_inside(row, stretch) and is_right(quotes, row) }
 
   quote = quotes[stretch.supplier]
   var rows = List<Row>(), first: Int = stretch.needs.first
   while first <= stretch.needs.last {
     invariant divides(rows, stretch.needs.first, first) and first <= stretch.needs.last + 1
-    invariant every row in rows {
-      row.supplier == stretch.supplier and is_marked_right(quotes, row)
-    }
+    invariant every row in rows { is_inside(row, stretch) and is_right(quotes, row) }
 
     // A larger need never gets an earlier tier, so this finds where the tier ends.
     tier = suggested_order(quote, first).tier
@@ -79,6 +108,26 @@ spec fn divides(rows: [Row], first: Int, end: Int) -> Bool {
   rows[0].needs.first == first
     and rows[rows.size - 1].needs.last + 1 == end
     and every i in 1..rows.size { rows[i].needs.first == rows[i - 1].needs.last + 1 }
+}
+
+// The first need that's unfilled, or else the one after the range.
+spec fn Plan.filled_end(self) -> Int {
+  if @unfilled is some(unfilled) { unfilled.first } else { @range.last + 1 }
+}
+
+spec fn can_be_filled(quotes: [Quote], need: Quantity) -> Bool {
+  any quote in quotes { orders.best_order(quote, need) is not none }
+}
+
+spec fn is_inside(row: Row, stretch: Stretch) -> Bool {
+  row.supplier == stretch.supplier
+    and stretch.needs.first <= row.needs.first
+    and row.needs.last <= stretch.needs.last
+}
+
+// All that a row says is true for each of its needs.
+spec fn is_right(quotes: [Quote], row: Row) -> Bool {
+  curve.wins(quotes, row.supplier, row.needs.first, row.needs.last) and is_marked_right(quotes, row)
 }
 
 spec fn is_marked_right(quotes: [Quote], row: Row) -> Bool {
