@@ -69,6 +69,7 @@ pub fn best_order(quote: Quote, need: Quantity) -> Order? {
     }
   }
 
+  claim if result is some(order) { order_in_tier(quote, order.tier, need) == order }
   claim every tier: Int, quantity: Int {
     if result is some(order)
         and need <= quantity < order.quantity
@@ -107,6 +108,25 @@ pub proof fn supplier_cost_never_falls(quote: Quote, less: Quantity, more: Quant
   require less <= more
   claim if best_order(quote, more) is some(larger) {
     best_order(quote, less) is some(smaller) and smaller.cost <= larger.cost
+  }
+}
+
+// A larger need never goes back to an earlier price break.
+pub proof fn tier_never_falls(quote: Quote, less: Quantity, more: Quantity) {
+  require less <= more
+  claim if best_order(quote, more) is some(larger) {
+    best_order(quote, less) is some(smaller) and smaller.tier <= larger.tier
+  }
+}
+
+// While the price stays the same, the best order only grows to the next whole pack that covers the
+// need.
+pub proof fn grows_by_packs(quote: Quote, less: Quantity, more: Quantity) {
+  require less <= more
+  claim if best_order(quote, less) is some(smaller)
+      and best_order(quote, more) is some(larger)
+      and smaller.tier == larger.tier {
+    larger.quantity == max(more.round_up(quote.pack), smaller.quantity)
   }
 }
 

@@ -32,6 +32,11 @@ pub fn Plan.new(quotes: [Quote], range: Needs) -> Plan {
   }
 
   claim every row in result.rows { is_right(quotes, row) }
+  claim every row in result.rows, need: Quantity {
+    if row.needs.first <= need <= row.needs.last { is_best_to_follow(quotes, row, need) }
+  } by {
+    right_row_is_best_to_follow(quotes, row, need)
+  }
 
   // The table agrees with the line: a row is inside a stretch of its own supplier's.
   claim every row in result.rows {
@@ -81,6 +86,12 @@ fn rows_of(quotes: [Quote], stretch: Stretch) -> List<Row> {
       need => orders.best_order(quote, need)?.tier == tier,
     )
     last = overbuying.last_alike(quotes, Needs { first, last: tier_end })
+    prove every need: Quantity {
+      if first <= need <= last { orders.best_order(quote, need)?.tier == tier }
+    } by {
+      orders.tier_never_falls(quote, first, need)
+      orders.tier_never_falls(quote, need, tier_end)
+    }
 
     // The saving only grows up to `last`, since no supplier reaches a price break before then.
     most_saved = overbuying.saving(quotes, last)
@@ -127,7 +138,17 @@ spec fn is_inside(row: Row, stretch: Stretch) -> Bool {
 
 // All that a row says is true for each of its needs.
 spec fn is_right(quotes: [Quote], row: Row) -> Bool {
-  curve.wins(quotes, row.supplier, row.needs.first, row.needs.last) and is_marked_right(quotes, row)
+  curve.wins(quotes, row.supplier, row.needs.first, row.needs.last)
+    and has_one_price(quotes[row.supplier], row.needs)
+    and is_marked_right(quotes, row)
+}
+
+spec fn has_one_price(quote: Quote, needs: Needs) -> Bool {
+  every need: Quantity {
+    if needs.first <= need <= needs.last {
+      orders.best_order(quote, need)?.tier == orders.best_order(quote, needs.first)?.tier
+    }
+  }
 }
 
 spec fn is_marked_right(quotes: [Quote], row: Row) -> Bool {
@@ -136,4 +157,34 @@ spec fn is_marked_right(quotes: [Quote], row: Row) -> Bool {
       row.is_overbuying() == overbuying_pays(quotes, need)
     }
   }
+}
+
+// README.md tells a buyer to round the need up to a whole pack, and to order that or the row's
+// smallest order, whichever is more. The table gives the price of that smallest order.
+spec fn is_best_to_follow(quotes: [Quote], row: Row, need: Quantity) -> Bool {
+  quote = quotes.get(row.supplier) else return false
+  smallest = orders.best_order(quote, row.needs.first) else return false
+  quantity = max(need.round_up(quote.pack), smallest.quantity)
+  is_best_buy(quotes, need, quote, smallest.tier, quantity)
+    and orders.best_order(quote, need) is some(suggested)
+    and suggested.quantity == quantity
+}
+
+// The supplier accepts this order at this price, it covers the need, and no order that covers the
+// need costs less from anyone. It's stated from the quotes alone, without the program's own search.
+spec fn is_best_buy(quotes: [Quote], need: Int, quote: Quote, tier: Int, quantity: Int) -> Bool {
+  quantity >= need
+    and orders.sells(quote, tier, quantity)
+    and every rival in quotes, rival_tier: Int, rival_quantity: Int {
+      if rival_quantity >= need and orders.sells(rival, rival_tier, rival_quantity) {
+        orders.invoice(quote, tier, quantity) <= orders.invoice(rival, rival_tier, rival_quantity)
+      }
+    }
+}
+
+proof fn right_row_is_best_to_follow(quotes: [Quote], row: Row, need: Quantity) {
+  require is_right(quotes, row), row.needs.first <= need <= row.needs.last
+  claim is_best_to_follow(quotes, row, need)
+
+  orders.grows_by_packs(quotes[row.supplier], row.needs.first, need)
 }
