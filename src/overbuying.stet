@@ -32,11 +32,21 @@ pub fn cost_without_extra(quotes: [Quote], need: Quantity) -> Money? {
 
 // Returns how much buying extra saves, which is 0 where it doesn't pay.
 pub fn saving(quotes: [Quote], need: Quantity) -> Money {
-  claim (result > 0) == overbuying_pays(quotes, need)
+  claim result >= 0 and (result > 0) == overbuying_pays(quotes, need)
+  claim if orders.best_cost(quotes, need) is some(best) {
+    cost_without_extra(quotes, need) is some(plain) and result.units == plain.units - best.units
+  }
 
   best = orders.best_cost(quotes, need) else return 0
   plain = cost_without_extra(quotes, need) else panic("whoever has a best order has a smallest one")
   plain - best
+}
+
+// Where overbuying pays, the suggested order really does buy extra, to reach a later price break.
+pub proof fn reaches_for_a_break(quotes: [Quote], supplier: Size, need: Quantity) {
+  require orders.is_cheapest(quotes, supplier, need), overbuying_pays(quotes, need)
+  claim best_order(quotes[supplier], need) is some(order)
+    and need < quotes[supplier].breaks[order.tier].quantity
 }
 
 // Returns a need up to which overbuying keeps paying, or keeps not paying.
@@ -48,6 +58,11 @@ pub fn last_alike(quotes: [Quote], range: Needs) -> Quantity {
     }
   }
 
+  // The saving is largest at that need.
+  claim every need: Quantity {
+    if range.first <= need <= result { saving(quotes, need) <= saving(quotes, result) }
+  }
+
   pays = saving(quotes, range.first) > 0
   last = search.furthest(range.first, range.last, end => {
     same_tiers(quotes, range.first, end) and (saving(quotes, end) > 0) == pays
@@ -56,6 +71,7 @@ pub fn last_alike(quotes: [Quote], range: Needs) -> Quantity {
   prove every need: Quantity {
     if range.first <= need <= last {
       overbuying_pays(quotes, need) == overbuying_pays(quotes, range.first)
+        and saving(quotes, need) <= saving(quotes, last)
     }
   } by {
     if range.first < last {
@@ -85,6 +101,7 @@ proof fn same_tiers_between(quotes: [Quote], first: Quantity, need: Quantity, la
 proof fn keeps_paying(quotes: [Quote], first: Quantity, last: Quantity) {
   require first <= last, same_tiers(quotes, first, last)
   claim if overbuying_pays(quotes, first) { overbuying_pays(quotes, last) }
+  claim saving(quotes, first) <= saving(quotes, last)
 
   prove every quote in quotes {
     if just_enough(quote, last) is some(larger) {

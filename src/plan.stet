@@ -38,6 +38,16 @@ pub fn Plan.new(quotes: [Quote], range: Needs) -> Plan {
     right_row_is_best_to_follow(quotes, row, need)
   }
 
+  // The chart names one order for a whole shaded range, and draws its cost as level.
+  claim every row in result.rows, need: Quantity {
+    if row.is_overbuying() and row.needs.first <= need <= row.needs.last {
+      orders.best_order(quotes[row.supplier], need)
+        == orders.best_order(quotes[row.supplier], row.needs.first)
+    }
+  } by {
+    shaded_row_has_one_order(quotes, row, need)
+  }
+
   // The table agrees with the line: a row is inside a stretch of its own supplier's.
   claim every row in result.rows {
     any stretch in result.stretches { is_inside(row, stretch) }
@@ -141,6 +151,7 @@ spec fn is_right(quotes: [Quote], row: Row) -> Bool {
   curve.wins(quotes, row.supplier, row.needs.first, row.needs.last)
     and has_one_price(quotes[row.supplier], row.needs)
     and is_marked_right(quotes, row)
+    and has_largest_saving(quotes, row)
 }
 
 spec fn has_one_price(quote: Quote, needs: Needs) -> Bool {
@@ -157,6 +168,18 @@ spec fn is_marked_right(quotes: [Quote], row: Row) -> Bool {
       row.is_overbuying() == overbuying_pays(quotes, need)
     }
   }
+}
+
+spec fn has_largest_saving(quotes: [Quote], row: Row) -> Bool {
+  (every need: Quantity {
+    if row.needs.first <= need <= row.needs.last {
+      overbuying.saving(quotes, need) <= row.most_saved
+    }
+  })
+    and any need: Quantity {
+      row.needs.first <= need <= row.needs.last
+        and overbuying.saving(quotes, need) == row.most_saved
+    }
 }
 
 // README.md tells a buyer to round the need up to a whole pack, and to order that or the row's
@@ -187,4 +210,12 @@ proof fn right_row_is_best_to_follow(quotes: [Quote], row: Row, need: Quantity) 
   claim is_best_to_follow(quotes, row, need)
 
   orders.grows_by_packs(quotes[row.supplier], row.needs.first, need)
+}
+
+proof fn shaded_row_has_one_order(quotes: [Quote], row: Row, need: Quantity) {
+  require is_right(quotes, row), row.is_overbuying(), row.needs.first <= need <= row.needs.last
+  claim orders.best_order(quotes[row.supplier], need)
+    == orders.best_order(quotes[row.supplier], row.needs.first)
+
+  overbuying.reaches_for_a_break(quotes, row.supplier, need)
 }
