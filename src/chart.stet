@@ -21,6 +21,7 @@ fn LegendEntry.width(self) -> F64 { 46.0 + svg.text_width(@label) }
 
 pub fn draw(sheet: QuoteSheet, plan: Plan) -> Text {
   require plan.stretches.size > 0
+  proved require plan.stretches.size > 0 and plan.rows.size > 0
 
   title = "Cheapest way to buy: {sheet.part}"
   entries = legend_entries(sheet, plan)

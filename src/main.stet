@@ -35,6 +35,8 @@ type Failure = out_of_stock(Text) | bad_input(Text) | write_failed(Text)
 
 // Fails unless some supplier can fill the smallest need that was asked about.
 fn load(file: cli.FileOrDash, need: Quantity) -> QuoteSheet {
+  claim if succeeds { orders.cheapest_supplier(result.quotes, need) is not none }
+
   source = io.reader_or_stdin(file.path()).read_all() catch e { fail Failure.bad_input("{e}") }
   sheet = quotes.parse(source) catch e { fail Failure.bad_input("{file.text()}: {e}") }
   if orders.cheapest_supplier(sheet.quotes, need) is none {

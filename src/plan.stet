@@ -15,6 +15,8 @@ pub fn Row.is_overbuying(self) -> Bool { @most_saved > 0 }
 pub data Plan { range: Needs, stretches: List<Stretch>, rows: List<Row>, unfilled: Needs? }
 
 pub fn Plan.new(quotes: [Quote], range: Needs) -> Plan {
+  claim never panics
+  claim terminates
   claim result.range == range and curve.is_traced(quotes, range, result.stretches)
 
   // The rows cover the range once, up to any needs that are unfilled. So do the stretches.
