@@ -1,0 +1,151 @@
+// Draws a chart and reads it as a buyer would: costs from the labels on the axis, and suppliers
+// from the legend. Tests compare that with the proved functions. Nothing here uses the plot's own
+// scales or the palette, so a slip in those can't cancel out.
+import ./chart
+import ./curve { Needs }
+import ./model { Market, plain_quote }
+import ./orders
+import ./plan { Plan }
+import ./quotes { Money, PriceBreak, Quantity, Quote, QuoteSheet, UnitPrice, max_quantity }
+import ./shapes { Shape }
+
+pub data Request { quotes: List<Quote>, range: Needs }
+
+// A grid line, and the quantity or the cents that its label gives.
+pub data Tick { value: Int, place: F64 }
+
+pub data Picture {
+  quotes: List<Quote>,
+  range: Needs,
+  shapes: List<Shape>,  // all but the legend
+  legend: Map<Text, Shape>,
+  area: Shape,
+  cost_ticks: List<Tick>,
+}
+
+pub fn Request.picture(self) -> Picture {
+  image = chart.draw(QuoteSheet { part: "Bolt", quotes: @quotes }, Plan(@quotes, @range))
+  var others = List<Shape>(), legend = Map<Text, Shape>()
+  for shape in shapes.read_shapes(image) {
+    if shape.class == "legend" {
+      sample = others.pop() else panic("a sample comes before its label")
+      expect 0.0 < shape.left() - sample.right() < 15.0 and is_beside(shape, sample.middle().y)
+      expect not legend.has(shape.text)
+      legend[shape.text] = sample
+    } else {
+      others.push(shape)
+    }
+  }
+
+  area = others.first_where(shape => shape.class == "area") else panic("there's a plot")
+  levels = others.filter(shape => shape.class == "grid" and shape.top() == shape.bottom())
+  cost_ticks = others.filter(shape => shape.class == "quiet end").map(label => {
+    level = levels.first_where(line => is_beside(label, line.top())) else panic("it has a line")
+    Tick { value: cents(label.text), place: level.top() }
+  })
+
+  Picture { quotes: @quotes, range: @range, shapes: others, legend, area, cost_ticks }
+}
+
+// A text's anchor is at its foot, a little under its middle.
+pub fn is_beside(text: Shape, y: F64) -> Bool { 2.0 < text.top() - y < 6.0 }
+
+pub fn whole(text: Str) -> Int { text.replace(",", "").to_int() else panic("that's a number") }
+
+pub fn cents(text: Str) -> Int {
+  expect text.starts_with("$") and text.cut('.').1?.size == 2
+  whole(text[1..].replace(".", ""))
+}
+
+pub fn Picture.all(self, class: Str) -> List<Shape> {
+  @shapes.filter(shape => shape.class == class)
+}
+
+// Where a need begins. The plot runs from the first need to the end of the last, logarithmically.
+pub fn Picture.x(self, need: Int) -> F64 {
+  share = (F64(need) / F64(@range.first)).ln() / (F64(@range.last + 1) / F64(@range.first)).ln()
+  @area.left() + share * (@area.right() - @area.left())
+}
+
+// Where the lowest and the highest label put a cost. NOTES.md has zero at half a cent.
+pub fn Picture.y(self, cost: Int) -> F64 {
+  (low, high) = (@cost_ticks[0], @cost_ticks[@cost_ticks.size - 1])
+  base = max(F64(low.value), 0.5)
+  share = (max(F64(cost), 0.5) / base).ln() / (F64(high.value) / base).ln()
+  low.place + share * (high.place - low.place)
+}
+
+// Coordinates are rounded to a tenth of a pixel, and reading them from the axes adds up a few
+// errors.
+pub const rounding = 0.3
+
+pub fn is_near(a: F64, b: F64) -> Bool { (a - b).abs() <= rounding }
+
+const regulator: Str = embed "../examples/regulator.json"
+
+fn request(quotes: [Quote], first: Quantity, last: Quantity) -> Request {
+  Request { quotes, range: Needs { first, last } }
+}
+
+// Charts that have what generated ones seldom do.
+pub fn examples() -> List<Request> {
+  // It has four shaded ranges, nine crossovers, and an end to the stock.
+  sample = quotes.parse(regulator) catch _ { panic("the example is valid") }
+
+  // These trade places so often that the labels stand upright, and then don't all fit.
+  packs = [10, 25].map(pack => Quote { ..plain_quote("Packs of {pack}", [(1, 1)]), pack })
+
+  // There are more of these than listed colors, and each has its turn.
+  relay = List.filled_by(12, n => {
+    Quote { ..plain_quote("Supplier {n}", [(1, UnitPrice.units(n * 250_000))]), stock: 10 * n * n }
+  })
+
+  [
+    request(sample.quotes, 1, 100_000),
+    request(sample.quotes, 600, 15_000),
+    request(sample.quotes, 820, 820),
+    request(sample.quotes, 1, max_quantity),
+    request(packs, 1, 1_000),
+    request(packs, 1, 5_000),
+    request(relay, 1, 2_000),
+    request([plain_quote("Free", [(1, 0)])], 1, 10),
+    request([plain_quote("Dearest", [(1, 10_000_000)])], max_quantity - 9, max_quantity),
+  ]
+}
+
+// The model's markets are tiny, so most are enlarged, to where many needs share one pixel.
+table Zoom | quantities: Int | prices: Int {
+  tiny     | 1               | 1
+  dear     | 1               | 9_973
+  wide     | 997             | 101
+  widest   | 12_000_000      | 2
+}
+
+type Trim = Int where 0 <= it < model.max_need / 2
+
+// `skip` and `cut` are the needs to leave off each end of the model's range.
+pub data RandomRequest { market: Market, zoom: Zoom, skip: Trim?, cut: Trim }
+
+// Returns none if nobody can fill the first need, since then there's no chart.
+pub fn RandomRequest.picture(self) -> Picture? {
+  quotes = @market.quotes().map(quote => @zoom.enlarge(quote))
+  first = (@skip else 0) * @zoom.quantities + 1
+  if orders.best_cost(quotes, first) is none { return none }
+  request(quotes, first, (model.max_need - @cut) * @zoom.quantities).picture()
+}
+
+fn Zoom.enlarge(self, quote: Quote) -> Quote {
+  breaks = quote.breaks.map(step => PriceBreak {
+    quantity: if step.quantity == 1 { 1 } else { step.quantity * @quantities },
+    price: UnitPrice.units(step.price.units * @prices),
+  })
+
+  Quote {
+    supplier: quote.supplier,
+    breaks,
+    minimum: if quote.minimum == 1 { 1 } else { quote.minimum * @quantities },
+    pack: if quote.pack == 1 { 1 } else { quote.pack * @quantities },
+    stock: quote.stock.map(stock => stock * @quantities),
+    shipping: Money.units(quote.shipping.units * @quantities * @prices),
+  }
+}
