@@ -7,7 +7,7 @@ import ./model { Market, plain_quote }
 import ./orders
 import ./plan { Plan }
 import ./quotes { Money, PriceBreak, Quantity, Quote, QuoteSheet, UnitPrice, max_quantity }
-import ./shapes { Shape }
+import ./shapes { Point, Shape }
 
 pub data Request { quotes: List<Quote>, range: Needs }
 
@@ -80,6 +80,40 @@ pub fn Picture.y(self, cost: Int) -> F64 {
 pub const rounding = 0.3
 
 pub fn is_near(a: F64, b: F64) -> Bool { (a - b).abs() <= rounding }
+
+// Returns the color that the legend gives a supplier.
+pub fn Picture.color(self, supplier: Str) -> Text {
+  (@legend.get(supplier) else panic("every supplier is in the legend")).stroke
+}
+
+pub fn Picture.spans(self, shape: Shape, needs: Needs) -> Bool {
+  is_near(shape.left(), @x(needs.first)) and is_near(shape.right(), @x(needs.last + 1))
+}
+
+// Where many needs share a pixel, a line may take each step up to half a pixel late.
+const slack = 0.5 + rounding
+
+fn Picture.need_at(self, x: F64, needs: Needs) -> Quantity {
+  share = (x - @area.left()) / (@area.right() - @area.left())
+  need = F64(@range.first) * (F64(@range.last + 1) / F64(@range.first)).pow(share)
+  need.floor().to_int_clamped(needs.first, needs.last)
+}
+
+// Expects a staircase that shows the cost of each of these needs. The cost mustn't fall among them,
+// so that it's enough to look at both ends of each step. What's above the plot can't be read.
+pub fn Picture.expect_steps(self, corners: [Point], needs: Needs, cost_at: fn(Quantity) -> Money?) {
+  for i in 1..corners.size {
+    (from, to) = (corners[i - 1], corners[i])
+    expect from.x == to.x or (from.x < to.x and from.y == to.y)
+    if from.x == to.x { continue }
+    if to.x < @x(needs.first) + slack or from.x > @x(needs.last + 1) - slack { continue }
+
+    at_start = cost_at(@need_at(from.x + slack, needs)) else panic("the need can be filled")
+    at_end = cost_at(@need_at(to.x - slack, needs)) else panic("the need can be filled")
+    expect max(from.y, @area.top()) >= @y(at_start.units) - rounding
+    expect from.y <= max(@y(at_end.units), @area.top()) + rounding
+  }
+}
 
 const regulator: Str = embed "../examples/regulator.json"
 

@@ -28,3 +28,53 @@ test "the axes are labeled with true quantities and costs" {
 test "the axes are true for any quotes" (request: RandomRequest) {
   if request.picture() is some(shown) { expect_true_axes(shown) }
 }
+
+fn expect_true_thin_lines(shown: Picture) {
+  expect Set.of(shown.quotes.map(quote => shown.color(quote.supplier))).size == shown.quotes.size
+
+  stocked = shown.quotes.filter(quote => orders.best_order(quote, shown.range.first) is not none)
+  lines = shown.all("supplier")
+  expect lines.map(line => line.stroke) == stocked.map(quote => shown.color(quote.supplier))
+  for i, quote in stocked {
+    largest_order = quote.stock.map(stock => stock - stock % quote.pack) else shown.range.last
+    needs = Needs { first: shown.range.first, last: min(shown.range.last, largest_order) }
+    expect shown.spans(lines[i], needs) and lines[i].is_clipped
+    shown.expect_steps(lines[i].points, needs, need => orders.best_order(quote, need)?.cost)
+  }
+}
+
+test "each supplier's thin line shows its best orders, in the legend's color" {
+  expect_true_thin_lines(each(picture.examples()).picture())
+}
+
+test "the thin lines are true for any quotes" (request: RandomRequest) {
+  if request.picture() is some(shown) { expect_true_thin_lines(shown) }
+}
+
+fn expect_true_thick_line(shown: Picture) {
+  stretches = curve.stretches(shown.quotes, shown.range)
+  lines = shown.all("best")
+  expect lines.size == stretches.size
+  for i, stretch in stretches {
+    line = lines[i]
+    expect line.stroke == shown.color(shown.quotes[stretch.supplier].supplier)
+    expect shown.spans(line, stretch.needs)
+    expect shown.area.top() < line.top() and line.bottom() < shown.area.bottom()
+    shown.expect_steps(line.points, stretch.needs, need => orders.best_cost(shown.quotes, need))
+    if i > 0 { expect lines[i - 1].points.last() == line.points[0] }
+  }
+
+  // The legend's sample is thick for just those suppliers that are ever cheapest.
+  for quote in shown.quotes {
+    is_used = lines.any(line => line.stroke == shown.color(quote.supplier))
+    expect shown.legend.get(quote.supplier)?.class == if is_used { "best" } else { "supplier" }
+  }
+}
+
+test "the thick line shows the best cost without a gap, in the cheapest supplier's color" {
+  expect_true_thick_line(each(picture.examples()).picture())
+}
+
+test "the thick line is true for any quotes" (request: RandomRequest) {
+  if request.picture() is some(shown) { expect_true_thick_line(shown) }
+}
