@@ -36,4 +36,5 @@
 - If the stock ends inside the range, the chart grays out the rest, and the exit code is still 0.
 - When there are too many crossovers to label above the plot (about 48), it labels those that fit and
   says so. The table under it always has them all.
+- A shaded or gray range is drawn at least a pixel wide, however few needs it has.
 - A cost of zero is drawn where half a cent would be, since a logarithmic axis has no zero.

@@ -59,9 +59,10 @@ pub fn Frame.move_down(edit self, distance: F64) {
   @cents.end += distance
 }
 
-// Fills the plot's height over these needs. Even a single need in a million stays visible.
+// Fills the plot's height over these needs. Even a single need in a million stays visible, since a
+// band is at least a pixel wide, and that pixel is inside the plot.
 pub fn Frame.band(self, class: Str, needs: Needs) -> Html {
-  left = @needs.at(needs.first)
+  left = min(@needs.at(needs.first), @right() - 1.0)
   svg.rect(class, left, @top(), max(@needs.at(needs.last + 1) - left, 1.0), plot_height)
 }
 
