@@ -1,0 +1,65 @@
+import ./picture { Picture, RandomRequest, is_near }
+import ./shapes { Point, Shape }
+import ./orders
+
+fn is_at(a: Point, b: Point) -> Bool { is_near(a.x, b.x) and is_near(a.y, b.y) }
+
+// Every crossover has a label, unless the chart says that there's no room.
+fn expect_none_is_missed(shown: Picture, crossovers: [Stretch], labeled: [Int]) {
+  expect shown.legend.has("Crossover") == (crossovers.size > 0)
+  notes = shown.all("quiet").filter(note => note.text.contains("no room"))
+  if labeled == crossovers.map(stretch => Int(stretch.needs.first)) {
+    expect notes.is_empty()
+  } else {
+    expect crossovers.size > 40 and labeled.size > 0 and labeled.is_sorted()
+    expect notes.size == 1
+      and notes[0].text.contains("all {crossovers.size.with_commas()} crossovers")
+  }
+}
+
+// A label can't be read if it's under another, in the legend, in the plot or off the page.
+fn expect_clear(shown: Picture, tags: [Shape]) {
+  for i, tag in tags {
+    expect shown.legend.all((_, sample) => sample.bottom() < tag.top())
+    expect tag.bottom() < shown.area.top() and tag.right() < shown.all("paper")[0].right()
+    expect tag.left() > if i == 0 { 0.0 } else { tags[i - 1].right() }
+  }
+}
+
+fn expect_true_labels(shown: Picture) {
+  crossovers = curve.stretches(shown.quotes, shown.range)[1..]
+  captions = shown.all("crossover middle")
+  (tags, leaders, dots) = (shown.all("tag"), shown.all("leader"), shown.all("crossing"))
+  expect tags.size == captions.size and dots.size == captions.size and leaders.size == 2 * dots.size
+  expect_none_is_missed(shown, crossovers, captions.map(caption => picture.whole(caption.text)))
+  expect_clear(shown, tags)
+
+  for i, caption in captions {
+    need = picture.whole(caption.text)
+    stretch =
+      crossovers.first_where(found => found.needs.first == need) else panic("it's a crossover")
+    (tag, slant, drop, dot) = (tags[i], leaders[2 * i], leaders[2 * i + 1], dots[i])
+    expect tag.left() < caption.left() < tag.right() and tag.top() < caption.top() < tag.bottom()
+
+    // It has the color of the supplier that takes over.
+    color = shown.color(shown.quotes[stretch.supplier].supplier)
+    expect tag.fill == color
+      and slant.stroke == color
+      and drop.stroke == color
+      and dot.stroke == color
+
+    // Its leader runs from the tag to the line, at that need's cost.
+    cost = orders.best_cost(shown.quotes, need) else panic("a crossover can be filled")
+    expect is_at(slant.points[0], Point { x: tag.middle().x, y: tag.bottom() })
+    expect slant.points[1] == drop.points[0] and drop.points[1] == dot.points[0]
+    expect is_at(dot.points[0], Point { x: shown.x(need), y: shown.y(cost.units) })
+  }
+}
+
+test "each label has the new supplier's color, and leads to where that supplier takes over" {
+  expect_true_labels(each(picture.examples()).picture())
+}
+
+test "the labels are true for any quotes" (request: RandomRequest) {
+  if request.picture() is some(shown) { expect_true_labels(shown) }
+}
