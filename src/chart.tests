@@ -140,3 +140,38 @@ test "a large saving fits in the plot" {
   top = coordinate(attribute(plotted(image, "area")[0], "y"))
   expect heights(plotted(image, "saving")[0]).all(y => y > top)
 }
+
+test "the chart says what it's for, and the viewer is given the whole page" {
+  image = drawn(near_and_far(), 20, 1_500)
+  expect captions(image, "title") == ["Cheapest way to buy: Bolt"]
+  expect captions(image, "quiet")[0].contains("for a need of 20–1,500.")
+
+  paper = plotted(image, "paper")[0]
+  (width, height) = (attribute(paper, "width"), attribute(paper, "height"))
+  expect image.lines()[0]
+    .contains("width=\"{width}\" height=\"{height}\" viewBox=\"0 0 {width} {height}\"")
+}
+
+const style: Str = embed "style.html"
+
+// Returns what the style sheet's own rule for a class gives a property.
+fn styled(class: Str, property: Str) -> Text? {
+  rule = try style.lines().first_where(line => line.starts_with(".{class} "))
+  (try rule.cut_text(" {property}: ").1).cut(' ').0.trim_suffix(";")
+}
+
+// The other tests read colors from the shapes, but a viewer lets the style sheet override those.
+test "the style sheet leaves suppliers their colors, and shows the lines and the shading" {
+  expect drawn(near_and_far(), 1, 10).contains(style)
+  for class in ["best", "supplier", "leader", "crossing"] { expect styled(class, "stroke") is none }
+  for class in ["tag", "key"] { expect styled(class, "fill") is none }
+  for class in ["overbuy", "saving", "unfilled"] {
+    expect styled(class, "fill") is some(fill)
+      and fill.starts_with("#")
+      and fill != styled("paper", "fill")
+  }
+
+  thin = coordinate(styled("supplier", "stroke-width") else "0")
+  expect 0.0 < thin < coordinate(styled("best", "stroke-width") else "0")
+  expect 0.1 < coordinate(styled("overbuy", "fill-opacity") else "1") < 0.5
+}

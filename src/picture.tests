@@ -141,6 +141,7 @@ pub fn examples() -> List<Request> {
     request(sample.quotes, 1, max_quantity),
     request(packs, 1, 1_000),
     request(packs, 1, 5_000),
+    request(packs, 1_000, 5_000),
     request(relay, 1, 2_000),
     request([plain_quote("Free", [(1, 0)])], 1, 10),
     request([plain_quote("Dearest", [(1, 10_000_000)])], max_quantity - 9, max_quantity),
