@@ -79,3 +79,13 @@ test "chart prints or saves the same picture, but never over the quotes" with sc
     expect run_command("chart in.json --from 2 --to 1").exit_code == 2
   })
 }
+
+test "chart draws the range that was asked for, even past the end of the stock" with scenarios {
+  sheet = quotes.parse(example)
+  expected = chart.draw(sheet, Plan(sheet.quotes, Needs { first: 7_600, last: 70_000 }))
+  with_tool(() => {
+    expect run_command("chart in.json --from 7600 --to 70000") == CommandResult { stdout: expected }
+    expect run_command("chart in.json --from 60001 --to 70000 -o out.svg").exit_code == 1
+    expect scenarios.read_file("out.svg") is none
+  })
+}

@@ -4,10 +4,12 @@ fn quote_with(fields: Str) -> Text {
   `{"supplier": "Acme", "breaks": [{"quantity": 1, "price": 0.5}]` + fields + "}"
 }
 
-fn refusal(quotes: Str) -> Text {
-  _ = parse(sheet_with(quotes)) catch e { return "{e}" }
+fn sheet_refusal(source: Str) -> Text {
+  _ = parse(source) catch e { return "{e}" }
   "accepted"
 }
+
+fn refusal(quotes: Str) -> Text { sheet_refusal(sheet_with(quotes)) }
 
 fn breaks_refusal(breaks: Str) -> Text { refusal(`{"supplier": "A", "breaks": [` + breaks + "]}") }
 
@@ -34,6 +36,7 @@ test "a mistake in a quote's terms is refused, with its place" {
   expect refusal(quote_with(`, "minimun": 5`))
     == `"quotes[0]": line 1: minimun isn't allowed here. Did you mean minimum?`
   expect refusal(quote_with(`, "pack": 0`)) == `"quotes[0].pack": must be 1 to 1000000000`
+  expect refusal(quote_with(`, "stock": 5, "stock": 500`)) == `"quotes[0].stock": appears twice`
   expect refusal(quote_with(`, "stock": -1`)) == `"quotes[0].stock": must be 0 to 1000000000`
   expect refusal(quote_with(`, "shipping": -1`)) == `"quotes[0].shipping": must be 0 to 10000000`
   expect refusal(quote_with(`, "shipping": 1.005`))
@@ -59,4 +62,33 @@ test "prices are never rounded, reordered or guessed" {
   expect breaks_refusal(
     `{"quantity": 5, "price": 2}, {"quantity": ` + "{each(4, 5)}" + `, "price": 1}`
   ) == `"quotes[0].breaks": must rise in quantity`
+}
+
+test "the part's name and the currency can't have control characters either" {
+  source = sheet_with(quote_with(""))
+  expect sheet_refusal(source.replace("Bolt", `a\u001b`)) == `"part": can't have control characters`
+  expect sheet_refusal(source.replace("Bolt", `Bolt", "currency": "\u001b`))
+    == `"currency": can't have control characters`
+}
+
+// The proofs start from a Quote, so they can't see a digit that's lost on the way to one.
+test "any price, fee and quantity is read to the last digit" (
+  price: UnitPrice,
+  fee: Fee,
+  counts: [Quantity; 4],
+) {
+  dollars = "{price.units / 1_000_000}.{(price.units % 1_000_000).zero_pad(6)}"
+  shipping = "{fee.units / 100}.{(fee.units % 100).zero_pad(2)}"
+  source = """
+    \{"supplier": "A", "breaks": [\{"quantity": {counts[0]}, "price": {dollars}}],
+    "minimum": {counts[1]}, "pack": {counts[2]}, "stock": {counts[3]}, "shipping": {shipping}}
+    """
+  expect parse(sheet_with(source)).quotes[0] == Quote {
+    supplier: "A",
+    breaks: [PriceBreak { quantity: counts[0], price }],
+    minimum: counts[1],
+    pack: counts[2],
+    stock: counts[3],
+    shipping: fee,
+  }
 }
