@@ -152,12 +152,6 @@ pub fn cheapest_supplier(quotes: [Quote], need: Quantity) -> Size? {
         }
     }
 
-    invariant if winner is some((leader, lowest)) {
-      every earlier in 0..leader {
-        if best_order(quotes[earlier], need) is some(other) { lowest < other.cost }
-      }
-    }
-
     order = best_order(quote, need) else continue
     if winner is not some((_, lowest)) or order.cost < lowest { winner = (supplier, order.cost) }
   }

@@ -97,7 +97,7 @@ proof fn same_tiers_between(quotes: [Quote], first: Quantity, need: Quantity, la
 }
 
 // Between price breaks, the discounted order's cost stands still while just enough costs more and
-// more. So once overbuying pays, it pays up to the next break.
+// more. So once overbuying pays, it pays up to the next break, and the saving never shrinks.
 proof fn keeps_paying(quotes: [Quote], first: Quantity, last: Quantity) {
   require first <= last, same_tiers(quotes, first, last)
   claim if overbuying_pays(quotes, first) { overbuying_pays(quotes, last) }

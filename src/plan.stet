@@ -34,6 +34,8 @@ pub fn Plan.new(quotes: [Quote], range: Needs) -> Plan {
   }
 
   claim every row in result.rows { is_right(quotes, row) }
+
+  // A buyer who does what a row says is never short of parts, refused or overcharged.
   claim every row in result.rows, need: Quantity {
     if row.needs.first <= need <= row.needs.last { is_best_to_follow(quotes, row, need) }
   } by {
@@ -59,6 +61,8 @@ pub fn Plan.new(quotes: [Quote], range: Needs) -> Plan {
   var rows = List<Row>()
   for i, stretch in stretches {
     invariant divides(rows, range.first, curve.end_of(range, stretches[..i]))
+
+    // `rows_of` proves these for each stretch, and joining the lists keeps them true.
     invariant every row in rows { is_right(quotes, row) }
     invariant every row in rows {
       any other in stretches { is_inside(row, other) }
