@@ -48,25 +48,42 @@ Each order goes to one supplier. List a supplier's cut tape and its reels under 
 
 ## What's proved, and what's tested
 
-Proved, for any quotes and any range:
+Proved of the orders, for any quotes:
 
 - A suggested order covers the need, and breaks no minimum, pack size or stock limit.
 - Its cost is the invoice's, to the cent, and no other order from that supplier covers the need for
-  less. A supplier is only said to lack the stock if it has no order that covers the need.
+  less. Of orders that tie, it's the smallest. A supplier is only said to lack the stock if it has no
+  order that covers the need.
 - The best cost never falls as the need rises.
-- The traced supplier is cheapest at every quantity in its stretch. Each crossover is the first whole
-  quantity at which the supplier before it is no longer cheapest, and the line only ends early where
-  nobody can fill the need.
-- The rows divide up each stretch, and a row is marked as overbuying exactly where the best order
-  costs less than every supplier's smallest order that covers the need.
 
-Only tested:
+Proved of the plan that `chart` and `guide` show, for any quotes and any range:
 
-- Against a model that tries every order: the amounts saved, that a row has one unit price, the way
-  to use the table that's given above, and which supplier wins when several take over at one cost.
-- By examples: reading the quotes, and turning the answers into text and SVG, including where the
-  lines, labels and shading are drawn.
-- That the program finishes without a panic, up to the largest quantities and prices.
+- Each need in the range is in exactly one row, or else is unfilled. It's unfilled exactly when no
+  supplier has an order that covers it.
+- The traced supplier is cheapest at every quantity in its stretch, and the rows there name the same
+  supplier. Each crossover is the first whole quantity at which the supplier before it is no longer
+  cheapest. If several are cheapest there, or at the start of the range, the first one listed wins.
+- A row has one unit price. For every need in it, the way to use the table that's given above leads
+  to the suggested order. The supplier accepts that order at that price, and no order from any
+  supplier covers the need for less.
+- A row is marked as overbuying exactly where the best order costs less than every supplier's
+  smallest order that covers the need. Such a row has one order for all its needs, and its saving is
+  the largest that any of them gets, to the cent.
+- Working out the plan always ends, and never panics, given enough memory.
+
+The proofs begin with quotes that have been read, and stop at the plan's numbers. The rest is only
+tested:
+
+- **Reading the quotes and the command line,** by examples and generated prices and quantities. So
+  are the exit codes, and that a chart isn't saved over its quotes.
+- **The text of `guide` and `order`.** It's read back and compared with a model that tries every
+  order, for needs up to 60 and prices up to four cents. The same model checks that rows aren't split
+  without a reason. Larger amounts have examples.
+- **The picture.** Tests read the SVG back, taking costs from the axis labels and suppliers from the
+  legend. They compare the axes, lines, shading, crossover labels and table with the proved answers,
+  to within a pixel, on generated quotes and on examples up to a billion parts. No test renders it:
+  the style sheet only has a check of its colors and line widths, and the widths of text are estimates.
+- **That writing the text and the picture doesn't panic,** up to the largest quantities and prices.
 
 Time and memory grow with the number of crossovers, since each gets a row. Suppliers with the same
 price and different packs can trade places all the way up: 400,000 crossovers take 3 s and 700 MB, and
