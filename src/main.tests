@@ -80,6 +80,13 @@ test "chart prints or saves the same picture, but never over the quotes" with sc
   })
 }
 
+test "quotes that come on standard input aren't lost to the chart" with scenarios {
+  with_tool(() => {
+    expect run_command("chart - --to 1000 -o in.json", input: example).exit_code == 2
+    expect scenarios.read_file("in.json") == example
+  })
+}
+
 test "chart draws the range that was asked for, even past the end of the stock" with scenarios {
   sheet = quotes.parse(example)
   expected = chart.draw(sheet, Plan(sheet.quotes, Needs { first: 7_600, last: 70_000 }))

@@ -41,6 +41,7 @@ expect_exit 2 "$PROGRAM" chart quotes.json --to 1000 -o quotes.json
 ln -s quotes.json link.json
 expect_exit 2 "$PROGRAM" chart link.json --to 1000 -o quotes.json
 expect_exit 2 "$PROGRAM" chart quotes.json --to 1000 -o link.json
+expect_exit 2 "$PROGRAM" chart - --to 1000 -o quotes.json < quotes.json
 expect_text quotes.json '"part": "Bolt"'
 expect_exit 3 "$PROGRAM" chart quotes.json --to 1000 -o missing/chart.svg
 expect_exit 1 "$PROGRAM" order quotes.json 901
