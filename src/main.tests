@@ -87,6 +87,27 @@ test "quotes that come on standard input aren't lost to the chart" with scenario
   })
 }
 
+// A filter in a pipe can change the quotes on their way in, so they needn't match what's on disk.
+test "a chart replaces any file but one of quotes, however its own came in" with scenarios {
+  edited = example.replace("Northline", "Southline")
+  (source, input) = each(("in.json", ""), ("-", Text(example)), ("-", edited))
+  (contents, is_quotes) = each(
+    (Text(example), true),
+    (edited, true),
+    ("<svg></svg>", false),
+    (`{"part": "Bolt"}`, false),
+    ("", false),
+  )
+
+  with_tool(() => {
+    scenarios.write_file("out", contents)
+    image = run_command("chart {source} --to 10", input).stdout
+    saving = run_command("chart {source} --to 10 -o out", input)
+    expect scenarios.read_file("out") == if is_quotes { contents } else { image }
+    expect saving.exit_code == if is_quotes { 2 } else { 0 }
+  })
+}
+
 test "chart draws the range that was asked for, even past the end of the stock" with scenarios {
   sheet = quotes.parse(example)
   expected = chart.draw(sheet, Plan(sheet.quotes, Needs { first: 7_600, last: 70_000 }))
