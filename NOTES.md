@@ -32,7 +32,7 @@
 - A price may rise at a later break, and is charged as quoted.
 - Quotes are refused for an unknown field, breaks that are out of order, too many decimals, a blank
   name, a control character in a name, or two suppliers whose names differ only in case.
-- A chart is never saved over the file of quotes that was named.
+- A chart is never saved over a file that holds valid quotes, whether or not they are its own.
 - If the stock ends inside the range, the chart grays out the rest, and the exit code is still 0.
 - When there are too many crossovers to label above the plot (about 48), it labels those that fit and
   says so. The table under it always has them all.

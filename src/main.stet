@@ -46,23 +46,30 @@ fn load(file: cli.FileOrDash, need: Quantity) -> QuoteSheet {
   sheet
 }
 
-fn write(out: Path?, text: Str) {
-  io.save_or_print(out, add => add(text)) catch e { fail Failure.write_failed("{e}") }
+// It goes by what's in the file, since quotes that came through a pipe have no name to compare.
+fn holds_quotes(path: Path) -> Bool {
+  if io.stat(path)?.kind is not some(:file) { return false }
+  contents = io.read(path)
+  _ = quotes.parse(contents) catch _ { return false }
+  true
 }
 
-fn refuse_to_overwrite(input: Path, out: Path) {
-  is_same = io.is_same_file(input, out) catch e { fail Failure.write_failed("{e}") }
-  if is_same { fail Failure.bad_input("--out is the file of quotes") }
+fn write(out: Path?, text: Str) {
+  {
+    if out is some(path) and holds_quotes(path) {
+      fail Failure.bad_input("--out is a file of quotes")
+    }
+
+    io.save_or_print(out, add => add(text))
+  } catch io.Error(e) {
+    fail Failure.write_failed("{e}")
+  }
 }
 
 fn run(command: Command) {
   match command {
     :chart(file, options) => {
       sheet = load(file, options.from)
-      if file.path() is some(input) and options.out is some(out) {
-        refuse_to_overwrite(input, out.path())
-      }
-
       plan = Plan(sheet.quotes, Needs { first: options.from, last: options.to })
       write(options.out?.path(), chart.draw(sheet, plan))
     }

@@ -73,7 +73,7 @@ test "chart prints or saves the same picture, but never over the quotes" with sc
     expect scenarios.read_file("out.svg") == printed.stdout
 
     expect run_command("chart in.json --to 1000 -o ./in.json")
-      == CommandResult { exit_code: 2, stderr: "pricebreak: --out is the file of quotes\n" }
+      == CommandResult { exit_code: 2, stderr: "pricebreak: --out is a file of quotes\n" }
     expect scenarios.read_file("in.json") == example
     expect run_command("chart in.json --to 1000 -o missing/out.svg").exit_code == 3
     expect run_command("chart in.json --from 2 --to 1").exit_code == 2
