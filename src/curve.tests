@@ -68,3 +68,9 @@ test "a larger pack whose waste only ever equals a rival's shipping is traced at
   fives = Quote { ..plain_quote("Fives", [(1, 1)]), pack: 5, shipping: 5 }
   expect traced([tens, fives], 1, max_quantity) == [(1, max_quantity, 0)]
 }
+
+test "a larger pack whose waste is always rounded away is traced at once" {
+  pairs = Quote { ..plain_quote("Pairs", [(1, 0.005)]), pack: 2 }
+  singles = plain_quote("Singles", [(1, 0.005)])
+  expect traced([pairs, singles], 1, max_quantity) == [(1, max_quantity, 0)]
+}
