@@ -1,5 +1,5 @@
 import ./model { Market, plain_quote }
-import ./quotes { max_quantity }
+import ./quotes { Money, UnitPrice, max_quantity }
 
 type SmallNeed = Int where 1 <= it <= model.max_need
 
@@ -73,4 +73,37 @@ test "a larger pack whose waste is always rounded away is traced at once" {
   pairs = Quote { ..plain_quote("Pairs", [(1, 0.005)]), pack: 2 }
   singles = plain_quote("Singles", [(1, 0.005)])
   expect traced([pairs, singles], 1, max_quantity) == [(1, max_quantity, 0)]
+}
+
+type SmallPack = Int where 1 <= it <= 12
+type QuarterCents = Int where 1 <= it <= 16
+
+// Two suppliers are hardest to tell apart where their prices are equal or nearly so, and one's
+// shipping is within a cent of what the other's packs can waste. The test's time limit is the check
+// on speed: a search that takes the needs a pack at a time gets nowhere near a billion.
+test "however close two suppliers are, the next crossover is found at once" (
+  packs: (SmallPack, SmallPack),
+  quarters: QuarterCents,
+  discount_from: SmallNeed,
+) {
+  price = quarters * 2_500
+  waste = (packs.0 - packs.0.gcd(packs.1)) * price / 10_000
+  for millionths in -1..=1 {
+    for shipping in max(waste - 1, 0)..=waste + 1 {
+      quotes = [(packs.0, price, 0), (packs.1, price + millionths, shipping)].map(terms => Quote {
+        ..plain_quote("Close", [(1, 1), (discount_from + 1, UnitPrice.units(terms.1))]),
+        pack: terms.0,
+        shipping: Money.units(terms.2),
+      })
+
+      leader = orders.cheapest_supplier(quotes, discount_from) else panic("there's no stock limit")
+      last = last_win(quotes, leader, Needs { first: discount_from, last: max_quantity })
+      expect is_lowest(quotes, leader, last)
+      expect last == max_quantity or not is_lowest(quotes, leader, last + 1)
+    }
+  }
+}
+
+fn is_lowest(quotes: [Quote], supplier: Size, need: Quantity) -> Bool {
+  best_order(quotes[supplier], need)?.cost == orders.best_cost(quotes, need)
 }
