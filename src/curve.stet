@@ -1,4 +1,5 @@
 // Traces the cheapest supplier across a range of needs.
+import ./cycles
 import ./orders { best_order, is_cheapest }
 import ./quotes { Quantity, Quote }
 import ./rivalry { is_no_dearer, surely_no_dearer }
@@ -65,24 +66,35 @@ fn last_win(quotes: [Quote], supplier: Size, range: Needs) -> Quantity {
   claim result == range.last or not is_cheapest(quotes, supplier, result + 1)
 
   var last = range.first
-  while last < range.last and surely_wins(quotes, supplier, last + 1, last + 1) {
+  while last < range.last and surely_wins(quotes, supplier, range.first, last + 1, last + 1) {
     next: Quantity = last + 1
-    last = search.furthest(next, range.last, end => surely_wins(quotes, supplier, next, end))
+    last = search.furthest(next, range.last, end => {
+      surely_wins(quotes, supplier, range.first, next, end)
+    })
   }
 
   last
 }
 
-// A quick test that the supplier is cheapest for all these needs. It's exact for a single need, and
-// otherwise may answer false when it can't tell.
-fn surely_wins(quotes: [Quote], supplier: Size, first: Quantity, last: Quantity) -> Bool {
+// A quick test that a supplier that has been cheapest from `since` stays so from `first` to `last`.
+// It's exact for a single need, and otherwise may answer false when it can't tell.
+fn surely_wins(
+  quotes: [Quote],
+  supplier: Size,
+  since: Quantity,
+  first: Quantity,
+  last: Quantity,
+) -> Bool {
   require supplier < quotes.size
-  claim if result { wins(quotes, supplier, first, last) }
-  claim if first == last { result == is_cheapest(quotes, supplier, first) }
+  spec has_won = wins(quotes, supplier, since, first - 1)
+  claim if has_won and result { wins(quotes, supplier, first, last) }
+  claim if has_won and first == last { result == is_cheapest(quotes, supplier, first) }
 
   if best_order(quotes[supplier], last) is none { return false }
   for position, rival in quotes {
-    if position != supplier and not surely_no_dearer(quotes[supplier], rival, first, last) {
+    if position != supplier
+        and not surely_no_dearer(quotes[supplier], rival, first, last)
+        and not cycles.only_repeats(quotes[supplier], rival, since, first, last) {
       return false
     }
   }
