@@ -1,4 +1,7 @@
-import ./picture { Picture, RandomRequest, is_near }
+import ./curve { Needs }
+import ./model { plain_quote }
+import ./picture { Picture, RandomRequest, Request, is_near }
+import ./quotes { Quote }
 import ./shapes { Point, Shape }
 import ./orders
 
@@ -62,4 +65,11 @@ test "each label has the new supplier's color, and leads to where that supplier 
 
 test "the labels are true for any quotes" (request: RandomRequest) {
   if request.picture() is some(shown) { expect_true_labels(shown) }
+}
+
+test "the crossover after which reels win for good is labeled, though a crowd comes before it" {
+  reel = Quote { ..plain_quote("Reel", [(1, 0.097)]), pack: 1_000 }
+  range = Needs { first: 1, last: 1_000_000 }
+  shown = Request { quotes: [plain_quote("Tape", [(1, 0.10)]), reel], range }.picture()
+  expect shown.all("crossover middle").last()?.text == "32,011"
 }
