@@ -20,6 +20,15 @@ fn expect_none_is_missed(shown: Picture, crossovers: [Stretch], labeled: [Int]) 
   }
 }
 
+// A stretch with room for two upright labels is never crowded, so both its crossovers have one.
+fn expect_long_stretches_labeled(shown: Picture, stretches: [Stretch], labeled: [Int]) {
+  for i, stretch in stretches {
+    if shown.x(stretch.needs.last + 1) - shown.x(stretch.needs.first) < 41.0 { continue }
+    expect i == 0 or labeled.has(stretch.needs.first)
+    expect i == stretches.size - 1 or labeled.has(stretch.needs.last + 1)
+  }
+}
+
 // A label can't be read if it's under another, in the legend, in the plot or off the page.
 fn expect_clear(shown: Picture, tags: [Shape]) {
   for i, tag in tags {
@@ -30,11 +39,14 @@ fn expect_clear(shown: Picture, tags: [Shape]) {
 }
 
 fn expect_true_labels(shown: Picture) {
-  crossovers = curve.stretches(shown.quotes, shown.range)[1..]
+  stretches = curve.stretches(shown.quotes, shown.range)
+  crossovers = stretches[1..]
   captions = shown.all("crossover middle")
   (tags, leaders, dots) = (shown.all("tag"), shown.all("leader"), shown.all("crossing"))
   expect tags.size == captions.size and dots.size == captions.size and leaders.size == 2 * dots.size
-  expect_none_is_missed(shown, crossovers, captions.map(caption => picture.whole(caption.text)))
+  labeled = captions.map(caption => picture.whole(caption.text))
+  expect_none_is_missed(shown, crossovers, labeled)
+  expect_long_stretches_labeled(shown, stretches, labeled)
   expect_clear(shown, tags)
 
   for i, caption in captions {
@@ -65,6 +77,27 @@ test "each label has the new supplier's color, and leads to where that supplier 
 
 test "the labels are true for any quotes" (request: RandomRequest) {
   if request.picture() is some(shown) { expect_true_labels(shown) }
+}
+
+type Thousands = Int where 2 <= it <= 9
+
+// Generated markets seldom have a crowd. Here two packs trade places until their stock ends, and
+// then dearer suppliers take over in turn, for stretches both short and long.
+test "the labels are true where a crowd of crossovers meets long stretches" (
+  crowd_end: Thousands,
+  later_stocks: [Thousands; 3],
+  from: Thousands?,
+) {
+  var stock = crowd_end * 1_000
+  var quotes =
+    [10, 25].map(pack => Quote { ..plain_quote("Packs of {pack}", [(1, 1)]), pack, stock })
+  for i, more in later_stocks {
+    stock += more * more * more * 10
+    quotes.push(Quote { ..plain_quote("Later {i}", [(1, 2)]), stock })
+  }
+
+  range = Needs { first: (from else 0) * 100 + 1, last: stock }
+  expect_true_labels(Request { quotes, range }.picture())
 }
 
 test "the crossover after which reels win for good is labeled, though a crowd comes before it" {
