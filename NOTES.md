@@ -34,7 +34,8 @@
   name, a control character in a name, or two suppliers whose names differ only in case.
 - A chart is never saved over a file that holds valid quotes, whether or not they are its own.
 - If the stock ends inside the range, the chart grays out the rest, and the exit code is still 0.
-- When there are too many crossovers to label above the plot (about 48), it labels those that fit and
-  says so. The table under it always has them all.
+- When there are too many crossovers to label above the plot (about 48), it leaves out those that
+  would crowd the one before, and says so. A stretch of 40 pixels or more keeps the labels at both
+  its ends. The table under the plot always has them all.
 - A shaded or gray range is drawn at least a pixel wide, however few needs it has.
 - A cost of zero is drawn where half a cent would be, since a logarithmic axis has no zero.

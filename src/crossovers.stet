@@ -18,7 +18,8 @@ fn caption(stretch: Stretch) -> Text { stretch.needs.first.with_commas() }
 
 fn length(stretch: Stretch) -> F64 { svg.text_width(caption(stretch), 11.0) + 10.0 }
 
-// If even upright labels don't fit, this leaves out those that would crowd the one before.
+// If even upright labels don't fit, this leaves out those that would crowd the one before. A
+// stretch that's two labels long has room to spare, so it always keeps the labels at both its ends.
 pub fn Labels.new(plan: Plan, frame: Frame) -> Labels {
   crossovers = plan.stretches[1..]
   room = frame.right() - frame.left()
@@ -33,9 +34,10 @@ pub fn Labels.new(plan: Plan, frame: Frame) -> Labels {
   var shown = List<Stretch>(), free_from = frame.left()
   for stretch in crossovers {
     x = frame.needs.at(stretch.needs.first)
-    if x < free_from { continue }
+    is_long = frame.needs.at(stretch.needs.last + 1) - x >= 2.0 * (thickness + gap)
+    if x < free_from and not is_long { continue }
     shown.push(stretch)
-    free_from = x + thickness + gap
+    free_from = max(x, free_from) + thickness + gap
   }
 
   Labels { shown, is_upright: true }
