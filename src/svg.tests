@@ -51,3 +51,15 @@ fn expect_room_for(part: Str, supplier: Str) {
 test "a supplier's name in capitals stays clear of the next in the legend" {
   expect_room_for("Bolt", "SHENZHEN HONGDA COMPONENTS WHOLESALE COMPANY GUANGDONG")
 }
+
+// A name of one character over and over is the worst case, since nothing narrower makes up for it.
+test "no name runs into its neighbor or off the page, whatever it's made of" {
+  character = Char(u8(each(33..=126)))
+
+  // These would be written as entities, and are narrow anyway.
+  if character is '<' | '>' | '"' | '\'' { return }
+  name = "{character}".repeat(150)
+  expect_room_for(name, "Short")
+  expect_room_for("Bolt", name[..50])
+  expect_room_for("Bolt", name)
+}
