@@ -6,7 +6,13 @@ pub fn number(value: F64) -> Text { value.to_fixed(1) }
 
 // An estimate, since the viewer chooses the font.
 pub fn text_width(text: Str, font_size: F64 = 12.0) -> F64 {
-  F64(unicode.display_width(text)) * font_size * 0.6
+  (F64(unicode.display_width(text)) * 0.6 + text.chars.map(c => extra_width(c)).sum()) * font_size
+}
+
+// How much wider a character can be than most, as a share of the font's size.
+fn extra_width(c: Char) -> F64 {
+  if c is 'M' | 'W' | 'm' | 'w' | '@' | '%' { return 0.42 }
+  if c == '&' or unicode.is_upper(c) { 0.18 } else { 0.0 }
 }
 
 pub fn text(class: Str, x: F64, y: F64, content: Str) -> Html {
