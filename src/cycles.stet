@@ -121,12 +121,11 @@ proof fn repeats_first_cycle(
   decreases need
 
   if need >= start + cycle {
+    // It held a cycle ago, and both costs have risen by the same whole number of cents since.
     earlier: Quantity = need - cycle
     repeats_first_cycle(leader, rival, price, cycle, start, earlier, last)
     has_steady_cost(leader, price, start, earlier, last)
-    has_steady_cost(leader, price, start, need, last)
     has_steady_cost(rival, price, start, earlier, last)
-    has_steady_cost(rival, price, start, need, last)
     adds_whole_cents(leader, price, earlier, cycle)
     adds_whole_cents(rival, price, earlier, cycle)
   }
