@@ -75,15 +75,17 @@ The proofs begin with quotes that have been read, and stop at the plan's numbers
 tested:
 
 - **Reading the quotes and the command line,** by examples and generated prices and quantities. So
-  are the exit codes, and that a chart isn't saved over its quotes.
+  are the exit codes, and that a chart isn't saved over a file of quotes.
 - **The text of `guide` and `order`.** It's read back and compared with a model that tries every
   order, for needs up to 60 and prices up to four cents. The same model checks that rows aren't split
   without a reason. Larger amounts have examples.
 - **The picture.** Tests read the SVG back, taking costs from the axis labels and suppliers from the
   legend. They compare the axes, lines, shading, crossover labels and table with the proved answers,
   to within a pixel, on generated quotes and on examples up to a billion parts. No test renders it:
-  the style sheet only has a check of its colors and line widths, and the widths of text are estimates.
+  the style sheet only has a check of its colors and line widths. Names are checked for room against
+  Helvetica's widths, in ASCII only, so another font or script may be a tight fit.
 - **That writing the text and the picture doesn't panic,** up to the largest quantities and prices.
+- **That a wide range is quick,** on suppliers that nearly tie for a billion needs.
 
 Time and memory grow with the number of crossovers, since each gets a row. Suppliers with the same
 price and different packs can trade places all the way up: 400,000 crossovers take 3 s and 700 MB, and
