@@ -2,43 +2,34 @@
 
 ## Open questions
 
-- **May an order be split?** The spec speaks of "each supplier's cost" and colors the line by
-  supplier, so one order goes to one supplier. A reel from one and the rest from another is never
-  suggested, and a need that no single supplier has in stock can't be filled. In the example, a
-  need of 2,600 costs $375.00, where a reel and 100 from Northline would cost $336.24. A need of
-  70,000 is refused, though the suppliers have 88,400 between them.
-- **Is rounding up to a reel "overbuying"?** Here it isn't. Overbuying is the spec's "buying extra
-  to reach a discount": it pays where the best order costs less than every supplier's smallest order
-  that covers the need. Spare parts that a pack size or a minimum forces on the buyer are in the
-  cost and in the suggested order, but aren't shaded. In the example, a need of 2,450 is met by a
-  reel of 2,500 for $53.50 less than exactly 2,450 would cost, and that isn't shaded.
-- **Who wins a tie?** The supplier that was cheapest keeps the line until another is at least a cent
-  cheaper, or its stock runs out. That quantity is the crossover. Otherwise rounding alone would make
-  two close suppliers trade places hundreds of times. So at a tie, the supplier that's named can
-  depend on `--from`.
-- **Must every crossover be labeled above the plot?** Past about 48 only some are, and the rest are in
-  the table. Cut tape against a reel that's 3% cheaper has 65, of which 12 are labeled. Labeling them
-  all would take a wider page.
-- **Should a plan with millions of rows be refused?** The spec gives no limit, so none is. Packs of 10
-  and of 25 at one price take 3 GB to chart up to 50 million, and would run out of memory long before
-  a billion. A limit on rows would give a clear message, but would refuse some valid ranges.
+None.
 
 ## Rules that must always hold
 
 1. No suggested order breaks a minimum, a pack size or a stock limit, or leaves me short of parts.
 2. A cost is what the invoice will say, to the cent.
-3. No order that covers my need costs less than the one suggested, and I'm only told that a need
-   can't be filled when no supplier can fill it.
+3. No single order that covers my need costs less than the one suggested. Unless I ask for a split,
+   I'm only told that a need can't be filled when no supplier can fill it.
 4. The best cost never falls as the needed quantity rises.
 5. Each crossover is labeled with the first whole quantity at which it holds, and none is missed.
 6. A quantity is shaded exactly when buying extra to reach a discount saves me money.
+7. No line of a split breaks a minimum, a pack size or a stock limit, the lines cover my need, and the
+   total is what the invoices add up to, to the cent.
+8. No allowed split costs less than the one suggested, so it never costs more than a single order. I'm
+   only refused for stock when no allowed split covers my need.
+9. A split's total never falls as my need rises, and never rises when I allow more sellers.
 
 ## Other rules
 
+- Overbuying is buying extra to reach a discount. Spares that a reel or a minimum forces on the buyer
+  are in the cost and in the suggested order, but aren't shaded.
+- A tie stays with the leader, which keeps the line until another supplier is at least a cent cheaper,
+  or its stock runs out. So at a tie, the supplier that's named can depend on `--from`.
 - Where several suppliers tie at the start of the range or at a crossover, the first one listed wins.
   `order` lists ties in that order too, so its top line may be another supplier than the chart's, at
   the same cost.
 - Of a supplier's orders that cost the same, the smallest is suggested.
+- A plan may have any number of rows.
 - A price may rise at a later break, and is charged as quoted.
 - Quotes are refused for an unknown field, breaks that are out of order, too many decimals, a blank
   name, a control character in a name, or two suppliers whose names differ only in case.
@@ -51,3 +42,17 @@
 - The cost axis ends a third above the cheapest line and its savings. A dearer supplier's line is cut
   off there, and may not show at all.
 - A cost of zero is drawn where half a cent would be, since a logarithmic axis has no zero.
+
+### Splits
+
+- Sellers' names match as suppliers' do, whatever their case or the spaces at their ends. A quote with
+  no `seller` has the same seller as one that names its supplier.
+- A split's lines are grouped by seller. Sellers come in the order of their first quotes in the file,
+  and their lines in the file's order. A seller's shipping is on its first line.
+- If the top line of `order` costs as little as any split, it's the answer. Among other ties, the
+  fewest parts come from the quote that would print last, then from the one before, and so on.
+- With `chart --split`, the cost axis makes room for the dashed line too, and the gray range begins at
+  the first need that no allowed split fills. The crossovers, shading and table still describe single
+  orders. If only a split can fill `--from`, the chart is drawn, and its table is empty.
+- "Split order" is in the legend only if there's a dashed line. A piece of that line is at least half
+  a pixel long, and a gap of less than that is closed.
