@@ -46,6 +46,17 @@ test "bad input exits with 2" with scenarios {
   })
 }
 
+test "every command refuses a seller whose quotes differ in shipping" with scenarios {
+  input = example.replace(`"pack": 2500,`, `"pack": 2500, "seller": "Northline",`)
+  command = each("order - 1", "guide - --to 9", "chart - --to 9")
+  with_tool(() => {
+    expect run_command(command, input) == CommandResult {
+      exit_code: 2,
+      stderr: "pricebreak: -: the quotes from Northline ship together, but their shipping differs\n",
+    }
+  })
+}
+
 test "guide lists the order for each need, and where the stock ends" with scenarios {
   expected = """
     3.3 V regulator, SOT-223: 7,600–70,000 needed

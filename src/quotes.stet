@@ -24,12 +24,15 @@ pub type PriceBreaks = List<PriceBreak>
 
 pub data Quote is Json {
   supplier: Name,
+  seller: Name? = none,  // none if it's the supplier
   breaks: PriceBreaks,
   minimum: Quantity = 1,
   pack: Quantity = 1,
   stock: Stock? = none,  // none if there's no limit
   shipping: Fee = 0,
 }
+
+fn Quote.seller_name(self) -> Text { @seller else @supplier }
 
 pub type Quotes = List<Quote>
   where it.size > 0, "needs at least one quote",
@@ -41,5 +44,36 @@ fn has_distinct_suppliers(quotes: [Quote]) -> Bool {
   Set.of(quotes.map(quote => unicode.name_key(quote.supplier))).size == quotes.size
 }
 
+// One seller's quotes ship together, for one fee.
+pub data Seller { shipping: Fee, quotes: List<Quote> }
+  where every quote in quotes { quote.shipping == shipping }
+
+// Sellers come in the order of their first quotes, and each one's quotes stay in order.
+fn by_seller(quotes: [Quote]) -> List<List<Quote>> {
+  quotes.group_by(quote => unicode.name_key(quote.seller_name())).values()
+}
+
+// The quotes have to be ones that `parse` accepts.
+pub fn sellers(quotes: [Quote]) -> List<Seller> {
+  by_seller(quotes).map(group => Seller { shipping: group[0].shipping, quotes: group })
+}
+
+pub data MixedShipping { seller: Text }
+
 // Refuses unknown names, since a misspelled "minimum" or "stock" would lead to an impossible order.
-pub fn parse(source: [u8]) -> QuoteSheet { json.decode_strict<QuoteSheet>(source) }
+pub fn parse(source: [u8]) -> QuoteSheet {
+  sheet = json.decode_strict<QuoteSheet>(source)
+  for group in by_seller(sheet.quotes) {
+    if group.any(quote => quote.shipping != group[0].shipping) {
+      fail MixedShipping { seller: group[0].seller_name() }
+    }
+  }
+
+  sheet
+}
+
+MixedShipping is Shown {
+  fn text(self) -> Text {
+    "the quotes from {@seller} ship together, but their shipping differs"
+  }
+}

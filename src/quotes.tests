@@ -53,6 +53,38 @@ test "suppliers need names that can be shown and told apart" {
     == `"quotes[0].supplier": can't have control characters`
 }
 
+test "a seller's name is checked like a supplier's" {
+  expect refusal(quote_with(`, "seller": " "`)) == `"quotes[0].seller": can't be blank`
+  expect refusal(quote_with(`, "seller": "a\u001b"`))
+    == `"quotes[0].seller": can't have control characters`
+}
+
+fn quote_from(supplier: Str, fields: Str) -> Text { quote_with(fields).replace("Acme", supplier) }
+
+test "quotes are grouped by seller, whatever its case, in the order of their first" {
+  listed = [
+    quote_from("Tape", `, "seller": "Émile", "shipping": 2`),
+    quote_from("Ash", ""),
+    quote_from("ÉMILE", `, "shipping": 2`),
+    quote_from("Birch", `, "seller": "Tape"`),
+    quote_from("Ash bags", `, "seller": "ash "`),
+  ]
+  found = sellers(parse(sheet_with(listed.join(","))).quotes)
+  expect found.map(seller => seller.quotes.map(quote => Text(quote.supplier)).join("+"))
+    == ["Tape+ÉMILE", "Ash+Ash bags", "Birch"]
+  expect found.map(seller => seller.shipping.units) == [200, 0, 0]
+}
+
+test "a seller's quotes can't differ in shipping" {
+  listed = [
+    quote_from("Ash", `, "shipping": 2`),
+    quote_from("Birch", ""),
+    quote_from("Bags", `, "seller": "ASH"` + each("", `, "shipping": 2.01`)),
+  ]
+  expect refusal(listed.join(","))
+    == "the quotes from Ash ship together, but their shipping differs"
+}
+
 test "prices are never rounded, reordered or guessed" {
   expect breaks_refusal("") == `"quotes[0].breaks": needs at least one price`
   expect breaks_refusal(`{"quantity": 1, "price": 0.0000001}`)
