@@ -32,7 +32,7 @@ pub spec fn is_sound(order: Order, quote: Quote, need: Int) -> Bool {
     and order.cost.units == invoice(quote, order.tier, order.quantity)
 }
 
-fn cost_of_parts(quantity: OrderSize, price: UnitPrice) -> Money {
+pub fn cost_of_parts(quantity: OrderSize, price: UnitPrice) -> Money {
   claim result.units == (quantity * price.units + 5_000) / 10_000
   claim 0 <= result.units <= 2_000_000_000_000_000_000
 
@@ -41,7 +41,7 @@ fn cost_of_parts(quantity: OrderSize, price: UnitPrice) -> Money {
 }
 
 // Returns the smallest order that covers the need at one break's price. It's also the cheapest.
-fn order_in_tier(quote: Quote, tier: Size, need: Quantity) -> Order? {
+pub fn order_in_tier(quote: Quote, tier: Size, need: Quantity) -> Order? {
   require tier < quote.breaks.size
   claim if result is some(order) { is_sound(order, quote, need) and order.tier == tier }
   claim every quantity: Int {
