@@ -1,6 +1,6 @@
 // Tables of the lowest cost of every need, which are built up a quote at a time.
 import ./orders { OrderSize, cost_of_parts, price_units_per_cent }
-import ./quotes { Quote, UnitPrice, max_quantity }
+import ./quotes { Quote, Seller, UnitPrice, max_quantity }
 import ./window
 
 // A table has an item for each need, which is why splits have a lower limit than single orders.
@@ -77,4 +77,18 @@ fn try_line(edit after: Costs, before: Costs, need: Size, quantity: OrderSize, p
   rest = before[max(need - quantity, 0)] else return
   total = rest + cost_of_parts(quantity, price).units
   if after[need] is not some(lowest) or total < lowest { after[need] = total }
+}
+
+// Returns the costs if this seller may be used too. `unused` has the costs of doing without it, and
+// `beside` those of the other sellers that a buyer may use along with it.
+pub fn with_seller(unused: Costs, beside: Costs, seller: Seller) -> Costs {
+  require unused.size == beside.size
+
+  var used: Costs = beside
+  for quote in seller.quotes { used = with_quote(used, quote) }
+  List.filled_by(unused.size, need => {
+    parts = used[need] else return unused[need]
+    total = parts + seller.shipping.units
+    if unused[need] is some(without) and without <= total { without } else { total }
+  })
 }
