@@ -86,3 +86,25 @@ pub fn cheapest(all: [Basket], limit: Int, need: Int) -> Basket? {
 
   best
 }
+
+// Returns the lines to print, each with its supplier.
+pub fn suggestion(
+  quotes: [Quote],
+  all: [Basket],
+  limit: Int,
+  need: Int,
+) -> List<(Text, Purchase)>? {
+  best = try cheapest(all, limit, need)
+  for quote in quotes {
+    if model.cheapest(quote, need) is some(single) and single.cents == best.cents {
+      return [(quote.supplier, single)]
+    }
+  }
+
+  var lines = List<(Text, Purchase)>()
+  for i, quote in in_print_order(quotes) {
+    if best.lines[i].quantity > 0 { lines.push((quote.supplier, best.lines[i])) }
+  }
+
+  lines
+}
