@@ -18,7 +18,7 @@ pub fn with_no_quotes(last: Need) -> Costs {
 
 // Returns the costs if one line may be added from this quote. Its shipping is left out.
 pub fn with_quote(before: Costs, quote: Quote) -> Costs {
-  var after: Costs = before
+  var after: Costs = copy before
   for tier in 0..quote.breaks.size {
     if offer_in_tier(quote, tier) is some(offer) { add_offer(edit after, before, offer) }
   }

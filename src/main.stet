@@ -3,17 +3,20 @@ import cli
 import io
 import system
 import ./chart
+import ./costs { Need }
 import ./curve { Needs }
 import ./orders
 import ./plan { Plan }
 import ./quotes { Quantity, QuoteSheet }
 import ./reports
+import ./split { SellerLimit }
 
 // Finds the cheapest way to buy a part, from a JSON file of suppliers' quotes.
 type Command =
-  | chart(quotes: cli.FileOrDash, ChartOptions)    // draw the cost curves as SVG
-  | guide(quotes: cli.FileOrDash, GuideOptions)    // list the cheapest order for each quantity
+  | chart(quotes: cli.FileOrDash, ChartOptions)  // draw the cost curves as SVG
+  | guide(quotes: cli.FileOrDash, GuideOptions)  // list the cheapest order for each quantity
   | order(quotes: cli.FileOrDash, need: Quantity)  // compare the suppliers for one quantity
+  | split(quotes: cli.FileOrDash, need: Need, SplitOptions)  // share one quantity among suppliers
 
 data ChartOptions {
   from: Quantity = 1,  // the smallest quantity needed
@@ -26,24 +29,43 @@ data GuideOptions {
   to: Quantity,        // the largest quantity needed
 } where from <= to, "--from is above --to"
 
+data SplitOptions {
+  sellers: SellerLimit?,  // use at most this many sellers
+}
+
 Command is cli.Cli
 ChartOptions is cli.Cli { out as "-o --out" }
 GuideOptions is cli.Cli
+SplitOptions is cli.Cli
 
 // The ways that a run can fail. Each one holds the message for the user.
 type Failure = out_of_stock(Text) | bad_input(Text) | write_failed(Text)
+
+fn read_quotes(file: cli.FileOrDash) -> QuoteSheet {
+  source = io.reader_or_stdin(file.path()).read_all() catch e { fail Failure.bad_input("{e}") }
+  quotes.parse(source) catch e { fail Failure.bad_input("{file.text()}: {e}") }
+}
 
 // Fails unless some supplier can fill the smallest need that was asked about.
 fn load(file: cli.FileOrDash, need: Quantity) -> QuoteSheet {
   claim if succeeds { orders.cheapest_supplier(result.quotes, need) is not none }
 
-  source = io.reader_or_stdin(file.path()).read_all() catch e { fail Failure.bad_input("{e}") }
-  sheet = quotes.parse(source) catch e { fail Failure.bad_input("{file.text()}: {e}") }
+  sheet = read_quotes(file)
   if orders.cheapest_supplier(sheet.quotes, need) is none {
     fail Failure.out_of_stock("no supplier has the stock to fill a need of {need.with_commas()}")
   }
 
   sheet
+}
+
+fn no_split(limit: SellerLimit?, need: Quantity) -> Failure {
+  among = if limit is some(most) {
+    " among at most {most.with_noun("seller", "sellers")}"
+  } else {
+    ""
+  }
+
+  :out_of_stock("no split{among} has the stock to fill a need of {need.with_commas()}")
 }
 
 // It goes by what's in the file, since quotes that came through a pipe have no name to compare.
@@ -79,6 +101,12 @@ fn run(command: Command) {
       write(none, reports.buying_guide(sheet, plan))
     }
     :order(file, need) => write(none, reports.comparison(load(file, need), need))
+    :split(file, need, options) => {
+      sheet = read_quotes(file)
+      best = split.suggest(sheet.quotes, options.sellers else split.no_limit, need)
+        else fail no_split(options.sellers, need)
+      write(none, reports.split_order(sheet, best, need))
+    }
   }
 }
 

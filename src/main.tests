@@ -128,3 +128,153 @@ test "chart draws the range that was asked for, even past the end of the stock" 
     expect scenarios.read_file("out.svg") is none
   })
 }
+
+const microcontroller: Str = embed "../examples/microcontroller.json"
+
+const washer = """
+  \{"part": "Washer", "currency": "€", "quotes": [
+    \{"supplier": "Ash", "stock": 45, "shipping": 2, "breaks": [\{"quantity": 1, "price": 0.105}]},
+    \{"supplier": "Birch", "stock": 45, "shipping": 1,
+     "breaks": [\{"quantity": 1, "price": 0.105}]},
+    \{"supplier": "Ash bags", "seller": "ASH", "pack": 25, "stock": 30, "shipping": 2,
+     "breaks": [\{"quantity": 25, "price": 0.105}]}
+  ]}
+  """
+
+fn expect_split(input: Str, arguments: Str, stdout: Str) {
+  with_tool(() => {
+    expect run_command("split - {arguments}", input) == CommandResult { stdout }
+  })
+}
+
+test "split takes a reel, makes up the rest in cut tape, and empties a cheap stock" with scenarios {
+  expected = """
+    STM32G071 LQFP48: 3,100 needed
+    Supplier         Order   Each  Shipping      Total
+    Mouser cut tape     60  $2.87     $7.99    $180.19
+    Mouser reel      2,400  $2.05     $0.00  $4,920.00
+    LCSC               640  $1.74    $24.00  $1,137.60
+    In all: 3,100 ordered, 0 spare, $6,237.79.
+    Splitting saves $3,610.20 against Mouser reel alone.
+
+    """
+  expect_split(microcontroller, "3100", expected)
+}
+
+test "split keeps to a limit on sellers" with scenarios {
+  expected = """
+    STM32G071 LQFP48: 3,100 needed
+    Supplier         Order   Each  Shipping      Total
+    Mouser cut tape    700  $2.38     $7.99  $1,673.99
+    Mouser reel      2,400  $2.05     $0.00  $4,920.00
+    In all: 3,100 ordered, 0 spare, $6,593.99.
+    Splitting saves $3,254.00 against Mouser reel alone.
+
+    """
+  expect_split(microcontroller, "3100 --sellers 1", expected)
+}
+
+test "split fills a need that no single quote can" with scenarios {
+  expected = """
+    STM32G071 LQFP48: 8,000 needed
+    Supplier         Order   Each  Shipping       Total
+    Mouser cut tape    160  $2.59     $7.99     $422.39
+    Mouser reel      7,200  $2.05     $0.00  $14,760.00
+    LCSC               640  $1.74    $24.00   $1,137.60
+    In all: 8,000 ordered, 0 spare, $16,319.99.
+    No single quote can fill this need.
+
+    """
+  expect_split(microcontroller, "8000", expected)
+}
+
+test "split suggests a single order that costs as little" with scenarios {
+  input = """
+    \{"part": "Spacer", "quotes": [
+      \{"supplier": "Ash", "stock": 60, "breaks": [\{"quantity": 1, "price": 0.1}]},
+      \{"supplier": "Birch", "stock": 60, "breaks": [\{"quantity": 1, "price": 0.1}]},
+      \{"supplier": "Cedar", "breaks": [\{"quantity": 1, "price": 0.1}]}
+    ]}
+    """
+  expected = """
+    Spacer: 100 needed
+    Supplier  Order   Each  Shipping   Total
+    Cedar       100  $0.10     $0.00  $10.00
+    In all: 100 ordered, 0 spare, $10.00.
+    Splitting saves nothing.
+
+    """
+  expect_split(input, "100", expected)
+}
+
+test "split rounds each line, groups them by seller, and takes least from the last" with scenarios {
+  expected = """
+    Washer: 100 needed
+    Supplier  Order    Each  Shipping  Total
+    Ash          45  €0.105     €2.00  €6.73
+    Ash bags     25  €0.105     €0.00  €2.63
+    Birch        30  €0.105     €1.00  €4.15
+    In all: 100 ordered, 0 spare, €13.51.
+    No single quote can fill this need.
+
+    """
+  expect_split(washer, "100", expected)
+}
+
+test "split covers a million parts, with extra to reach a discount" with scenarios {
+  input = """
+    \{"part": "10k 0402", "quotes": [
+      \{"supplier": "North reel", "pack": 15000, "stock": 995000, "shipping": 10,
+       "breaks": [\{"quantity": 15000, "price": 0.002}, \{"quantity": 150000, "price": 0.001}]},
+      \{"supplier": "South", "minimum": 500, "pack": 100, "stock": 20000, "shipping": 4,
+       "breaks": [\{"quantity": 100, "price": 0.004}, \{"quantity": 12000, "price": 0.0025}]}
+    ]}
+    """
+  expected = """
+    10k 0402: 1,000,000 needed
+    Supplier      Order     Each  Shipping      Total
+    North reel  990,000   $0.001    $10.00  $1,000.00
+    South        12,000  $0.0025     $4.00     $34.00
+    In all: 1,002,000 ordered, 2,000 spare, $1,034.00.
+    No single quote can fill this need.
+
+    """
+  expect_split(input, "1000000", expected)
+}
+
+test "a need that no allowed split covers exits with 1" with scenarios {
+  with_tool(() => {
+    expect run_command("split - 115", input: washer).exit_code == 0
+    expect run_command("split - 116", input: washer) == CommandResult {
+      exit_code: 1,
+      stderr: "pricebreak: no split has the stock to fill a need of 116\n",
+    }
+
+    expect run_command("split - 70 --sellers 1", input: washer).exit_code == 0
+    expect run_command("split - 71 --sellers 1", input: washer) == CommandResult {
+      exit_code: 1,
+      stderr: "pricebreak: no split among at most 1 seller has the stock to fill a need of 71\n",
+    }
+  })
+}
+
+test "split refuses a need above a million, no sellers, and mixed shipping" with scenarios {
+  input = """
+    \{"part": "Washer", "quotes": [
+      \{"supplier": "Tape", "seller": "Northline", "shipping": 7.99,
+       "breaks": [\{"quantity": 1, "price": 0.1}]},
+      \{"supplier": "Reel", "seller": "Northline", "shipping": 5, "pack": 1000,
+       "breaks": [\{"quantity": 1000, "price": 0.05}]}
+    ]}
+    """
+  with_tool(() => {
+    for arguments in ["0", "1000001", "5 --sellers 0", "5 --sellers=-1"] {
+      expect run_command("split in.json {arguments}").exit_code == 2
+    }
+
+    expect run_command("split in.json 5 --sellers {Int.max_value()}")
+      == run_command("split in.json 5")
+    refused = run_command("split - 1200", input)
+    expect refused.exit_code == 2 and refused.stdout == "" and refused.stderr.contains("Northline")
+  })
+}

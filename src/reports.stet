@@ -2,7 +2,8 @@
 import unicode
 import ./orders
 import ./plan { Plan }
-import ./quotes { Quantity, QuoteSheet }
+import ./quotes { Money, Quantity, QuoteSheet }
+import ./split { Split }
 import ./wording
 
 // Lists each supplier's best order for one need, cheapest first.
@@ -39,4 +40,42 @@ pub fn buying_guide(sheet: QuoteSheet, plan: Plan) -> Text {
   var text = "{sheet.part}: {wording.needs(plan.range)} needed\n{unicode.format_table(rows, [])}"
   if plan.unfilled is some(unfilled) { text.add("{wording.shortage(unfilled)}\n") }
   text
+}
+
+// Lists a split's lines, and compares it with the best single order.
+pub fn split_order(sheet: QuoteSheet, best: Split, need: Quantity) -> Text {
+  sellers = quotes.sellers(sheet.quotes)
+  var rows: List<List<Text>> = [["Supplier", "Order", "Each", "Shipping", "Total"]], ordered = 0
+  for shipment in best.shipments {
+    for i, line in shipment.lines {
+      quote = sellers[shipment.seller].quotes[line.quote]
+      shipping: Money = if i == 0 { quote.shipping } else { 0 }
+      ordered += line.quantity
+      rows.push([
+        quote.supplier,
+        line.quantity.with_commas(),
+        wording.unit_price(sheet, quote.breaks[line.tier].price),
+        wording.money(sheet, shipping),
+        wording.money(sheet, line.cost + shipping),
+      ])
+    }
+  }
+
+  columns = unicode.format_table(rows, [:left, :right, :right, :right, :right])
+  counts = "{ordered.with_commas()} ordered, {(ordered - need).with_commas()} spare"
+  """
+    {sheet.part}: {need.with_commas()} needed
+    {columns}In all: {counts}, {wording.money(sheet, best.total)}.
+    {verdict(sheet, best, need)}
+
+    """
+}
+
+fn verdict(sheet: QuoteSheet, best: Split, need: Quantity) -> Text {
+  supplier =
+    orders.cheapest_supplier(sheet.quotes, need) else return "No single quote can fill this need."
+  quote = sheet.quotes[supplier]
+  saved = plan.suggested_order(quote, need).cost - best.total
+  if saved == 0 { return "Splitting saves nothing." }
+  "Splitting saves {wording.money(sheet, saved)} against {quote.supplier} alone."
 }

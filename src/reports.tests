@@ -3,6 +3,7 @@ import ./curve { Needs }
 import ./model { Market, Purchase }
 import ./picture { cents, whole }
 import ./quotes { Quote }
+import ./split_model { Bazaar }
 
 // Returns the cells of the lines under the title and the headings.
 fn body(report: Str) -> List<List<Text>> {
@@ -85,4 +86,41 @@ test "the comparison has each supplier's best order, with ties as listed" (marke
     expect lines[offers.size..].map(cells => cells.join(""))
       == short.map(quote => "{quote.supplier} doesn't have enough stock.")
   }
+}
+
+test "a split prints the model's lines, their sum and what they save" (bazaar: Bazaar) {
+  listed = bazaar.quotes()
+  sheet = QuoteSheet { part: "Bolt", quotes: listed }
+  baskets = split_model.baskets(listed)
+  for need in 1..=split_model.max_need {
+    limit = need % 4 + 1
+    expected = split_model.suggestion(listed, baskets, limit, need) else continue
+    best = split.suggest(listed, limit, need) else panic("the model found a split")
+    lines = body(split_order(sheet, best, need))
+    var shipped = Set<Text?>()
+    for i, (name, purchase) in expected {
+      [supplier, order, each_part, shipping, total] = lines[i] else panic("there are five")
+      quote = listed.first_where(found => found.supplier == name) else panic("that's a supplier")
+      expect supplier == name
+        and Purchase { quantity: whole(order), cents: cents(total) } == purchase
+      expect price_for(quote, purchase.quantity) == millionths(each_part)
+      expect cents(shipping) == if shipped.add(quote.seller) { quote.shipping.units } else { 0 }
+    }
+
+    (parts, sum) = (expected.sum(line => line.1.quantity), expected.sum(line => line.1.cents))
+    expect lines[expected.size..] == [
+      ["In all: {parts} ordered, {parts - need} spare, {dollars_for(sum)}."],
+      [expected_verdict(listed, need, sum)],
+    ]
+  }
+}
+
+fn dollars_for(amount: Int) -> Text { "${amount / 100}.{(amount % 100).zero_pad(2)}" }
+
+fn expected_verdict(listed: [Quote], need: Int, total: Int) -> Text {
+  single = model.lowest_cents(listed, need) else return "No single quote can fill this need."
+  if single == total { return "Splitting saves nothing." }
+  top = listed.first_where(quote => model.cheapest(quote, need)?.cents == single)
+    else panic("somebody has the lowest cost")
+  "Splitting saves {dollars_for(single - total)} against {top.supplier} alone."
 }

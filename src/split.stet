@@ -12,6 +12,7 @@ pub data Split { shipments: List<Shipment>, total: Money }
 
 // The most sellers that a split may use.
 pub type SellerLimit = Int where it >= 1
+pub const no_limit = Int.max_value()
 
 // Returns the cheapest split, or none if there isn't the stock. A single order wins a tie.
 pub fn suggest(listed: [Quote], limit: SellerLimit, need: Need) -> Split? {
