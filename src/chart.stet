@@ -1,12 +1,14 @@
 // Lays out the chart from top to bottom.
 import markup
 import ./crossovers { Labels }
+import ./curve { Needs }
 import ./listing { Listing }
 import ./palette { supplier_color }
 import ./plan { Plan }
 import ./plot { Frame }
 import ./quotes { QuoteSheet }
 import ./shading
+import ./split_line { SplitLine }
 import ./svg
 import ./wording
 
@@ -19,12 +21,15 @@ data LegendEntry { sample: Html, label: Text }
 
 fn LegendEntry.width(self) -> F64 { 46.0 + svg.text_width(@label) }
 
-pub fn draw(sheet: QuoteSheet, plan: Plan) -> Text {
-  require plan.stretches.size > 0
-  proved require plan.stretches.size > 0 and plan.rows.size > 0
+pub fn draw(sheet: QuoteSheet, plan: Plan, splits: SplitLine? = none) -> Text {
+  // There's a line to draw.
+  proved require (plan.stretches.size > 0 and plan.rows.size > 0)
+    or (splits is some(line) and line.lower.size > 0)
 
   title = "Cheapest way to buy: {sheet.part}"
-  entries = legend_entries(sheet, plan)
+  unfilled = if splits is some(line) { line.unfilled } else { plan.unfilled }
+  split_costs = splits?.extremes() else []
+  entries = legend_entries(sheet, plan, not split_costs.is_empty(), unfilled)
   listing = Listing(sheet, plan)
 
   // The page widens for long names, so that nothing is cut off.
@@ -39,13 +44,14 @@ pub fn draw(sheet: QuoteSheet, plan: Plan) -> Text {
   ]
   legend_bottom = add_legend(edit parts, entries, 96.0, width - margin)
 
-  var frame = Frame(sheet, plan, margin, width - margin, legend_bottom + 24.0)
+  var frame = Frame(sheet, plan, split_costs, margin, width - margin, legend_bottom + 24.0)
   labels = Labels(plan, frame)
   frame.move_down(labels.height())
-  if plan.unfilled is some(unfilled) { parts.push(frame.band("unfilled", unfilled)) }
+  if unfilled is some(needs) { parts.push(frame.band("unfilled", needs)) }
   parts.push(plot.axes(sheet, plan, frame))
   parts.push(shading.draw(sheet, plan, frame))
   parts.push(plot.lines(sheet, plan, frame))
+  if splits is some(line) { parts.push(line.draw(frame)) }
   parts.push(labels.draw(sheet, frame))
 
   var y = frame.bottom_of_axis() + 14.0
@@ -66,7 +72,12 @@ pub fn draw(sheet: QuoteSheet, plan: Plan) -> Text {
   svg.document(title, width, y + listing.height() + margin, parts)
 }
 
-fn legend_entries(sheet: QuoteSheet, plan: Plan) -> List<LegendEntry> {
+fn legend_entries(
+  sheet: QuoteSheet,
+  plan: Plan,
+  has_split: Bool,
+  unfilled: Needs?,
+) -> List<LegendEntry> {
   var entries = List<LegendEntry>()
   for supplier, quote in sheet.quotes {
     class = if plan.stretches.any(stretch => stretch.supplier == supplier) {
@@ -77,6 +88,10 @@ fn legend_entries(sheet: QuoteSheet, plan: Plan) -> List<LegendEntry> {
 
     sample = svg.colored(supplier_color(supplier), svg.path(class, "M0 0H22"))
     entries.push(LegendEntry { sample, label: quote.supplier })
+  }
+
+  if has_split {
+    entries.push(LegendEntry { sample: svg.path("split", "M0 0H22"), label: "Split order" })
   }
 
   if plan.stretches.size > 1 {
@@ -93,9 +108,9 @@ fn legend_entries(sheet: QuoteSheet, plan: Plan) -> List<LegendEntry> {
     })
   }
 
-  if plan.unfilled is some(unfilled) {
+  if unfilled is some(needs) {
     sample = svg.rect("unfilled", 0.0, -7.0, 22.0, 14.0)
-    entries.push(LegendEntry { sample, label: "Out of stock from {unfilled.first.with_commas()}" })
+    entries.push(LegendEntry { sample, label: "Out of stock from {needs.first.with_commas()}" })
   }
 
   entries

@@ -171,6 +171,8 @@ test "the style sheet leaves suppliers their colors, and shows the lines and the
       and fill != styled("paper", "fill")
   }
 
+  expect styled("split", "stroke") == "#000" and styled("split", "stroke-dasharray") == "6"
+
   thin = coordinate(styled("supplier", "stroke-width") else "0")
   expect 0.0 < thin < coordinate(styled("best", "stroke-width") else "0")
   expect 0.1 < coordinate(styled("overbuy", "fill-opacity") else "1") < 0.5

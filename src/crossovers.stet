@@ -21,7 +21,7 @@ fn length(stretch: Stretch) -> F64 { svg.text_width(caption(stretch), 11.0) + 10
 // If even upright labels don't fit, this leaves out those that would crowd the one before. A
 // stretch that's two labels long has room to spare, so it always keeps the labels at both its ends.
 pub fn Labels.new(plan: Plan, frame: Frame) -> Labels {
-  crossovers = plan.stretches[1..]
+  crossovers = plan.stretches[min(1, plan.stretches.size)..]
   room = frame.right() - frame.left()
   if crossovers.sum(stretch => length(stretch) + gap) <= room * 0.75 {
     return Labels { shown: crossovers, is_upright: false }

@@ -8,8 +8,12 @@ import ./orders
 import ./plan { Plan }
 import ./quotes { Money, PriceBreak, Quantity, Quote, QuoteSheet, UnitPrice, max_quantity }
 import ./shapes { Point, Shape }
+import ./split { SellerLimit }
+import ./split_line { SplitLine }
+import ./totals
 
-pub data Request { quotes: List<Quote>, range: Needs }
+// With `sellers`, the chart has a line for splits among that many.
+pub data Request { quotes: List<Quote>, range: Needs, sellers: SellerLimit? = none }
 
 // A grid line, and the quantity or the cents that its label gives.
 pub data Tick { value: Int, place: F64 }
@@ -24,7 +28,12 @@ pub data Picture {
 }
 
 pub fn Request.picture(self) -> Picture {
-  image = chart.draw(QuoteSheet { part: "Bolt", quotes: @quotes }, Plan(@quotes, @range))
+  plan = Plan(@quotes, @range)
+  splits = @sellers.map(limit => {
+    SplitLine(@quotes, plan, totals.lowest(quotes.sellers(@quotes), limit, @range.last))
+  })
+
+  image = chart.draw(QuoteSheet { part: "Bolt", quotes: @quotes }, plan, splits)
   var others = List<Shape>(), legend = Map<Text, Shape>()
   for shape in shapes.read_shapes(image) {
     if shape.class == "legend" {
@@ -93,7 +102,7 @@ pub fn Picture.spans(self, shape: Shape, needs: Needs) -> Bool {
 // Where many needs share a pixel, a line may take each step up to half a pixel late.
 const slack = 0.5 + rounding
 
-fn Picture.need_at(self, x: F64, needs: Needs) -> Quantity {
+pub fn Picture.need_at(self, x: F64, needs: Needs) -> Quantity {
   share = (x - @area.left()) / (@area.right() - @area.left())
   need = F64(@range.first) * (F64(@range.last + 1) / F64(@range.first)).pow(share)
   need.floor().to_int_clamped(needs.first, needs.last)

@@ -19,14 +19,25 @@ const axis_height = 46.0
 // each change of color, is at the first whole quantity at which it holds.
 pub data Frame { needs: Scale, cents: Scale, top_cost: Money }
 
-pub fn Frame.new(sheet: QuoteSheet, plan: Plan, left: F64, right: F64, top: F64) -> Frame {
-  first = plan.rows[0]
-  lowest = suggested_order(sheet.quotes[first.supplier], first.needs.first).cost
-  var highest = lowest
-  for row in plan.rows {
-    cost = suggested_order(sheet.quotes[row.supplier], row.needs.last).cost
-    highest = max(highest, cost + row.most_saved)
+// The cost axis makes room for the plan, and for the costs in `also`.
+pub fn Frame.new(
+  sheet: QuoteSheet,
+  plan: Plan,
+  also: [Money],
+  left: F64,
+  right: F64,
+  top: F64,
+) -> Frame {
+  var shown = copy also
+  if plan.rows.first() is some(first) {
+    shown.push(suggested_order(sheet.quotes[first.supplier], first.needs.first).cost)
   }
+
+  for row in plan.rows {
+    shown.push(suggested_order(sheet.quotes[row.supplier], row.needs.last).cost + row.most_saved)
+  }
+
+  (some(lowest), some(highest)) = (shown.min(), shown.max()) else panic("a chart has a line")
 
   // The room above the line and its savings is for the suppliers that cost more.
   top_cost = highest + highest.div(3, :up) + 0.01

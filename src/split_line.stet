@@ -1,0 +1,74 @@
+// The dashed line for the split's total.
+import markup
+import ./costs { Costs }
+import ./curve { Needs }
+import ./plan { Plan, suggested_order }
+import ./quotes { Money, Quantity, Quote }
+import ./plot { Frame }
+import ./svg
+
+// `lower` has the needs at which a split is below the traced line, or goes on past it. `unfilled`
+// is the end of the range, if no allowed split has the stock for it.
+pub data SplitLine { totals: Costs, lower: List<Needs>, unfilled: Needs? }
+
+// `totals` has to reach the end of the plan's range.
+pub fn SplitLine.new(quotes: [Quote], plan: Plan, take totals: Costs) -> SplitLine {
+  var lower = List<Needs>(), unfilled: Needs? = none
+  for stretch in plan.stretches {
+    for need in stretch.needs.first..=stretch.needs.last {
+      traced = suggested_order(quotes[stretch.supplier], need).cost
+      if totals[need] is some(total) and total < traced.units { add_need(edit lower, need) }
+    }
+  }
+
+  if plan.unfilled is some(beyond) {
+    for need in beyond.first..=beyond.last {
+      if totals[need] is none {
+        unfilled = Needs { first: need, last: beyond.last }
+        break
+      }
+
+      add_need(edit lower, need)
+    }
+  }
+
+  SplitLine { totals, lower, unfilled }
+}
+
+fn add_need(edit ranges: List<Needs>, need: Quantity) {
+  if edit ranges.last() is some(range) and range.last + 1 == need {
+    range.last = need
+  } else {
+    ranges.push(Needs { first: need, last: need })
+  }
+}
+
+fn SplitLine.total(self, need: Quantity) -> Money? { Money.units(try @totals[need]) }
+
+// Returns the costs at both ends of the line, which never falls. It's empty if there's no line.
+pub fn SplitLine.extremes(self) -> List<Money> {
+  [@lower.first()?.first, @lower.last()?.last].filter_map(need => @total(try need))
+}
+
+// A piece of the line is at least this long, so that it shows. So is a gap, since the dashes begin
+// again with each piece, and a crowd of tiny pieces would look solid.
+const least_length = 0.5
+
+pub fn SplitLine.draw(self, frame: Frame) -> Html {
+  var pieces = List<Needs>()
+  for range in @lower {
+    if edit pieces.last() is some(piece)
+        and frame.needs.at(range.first) - frame.needs.at(piece.last + 1) < least_length {
+      piece.last = range.last
+    } else {
+      pieces.push(range)
+    }
+  }
+
+  Html.join(pieces.map(piece => {
+    var outline = frame.outline(piece, need => @total(need))
+    end = frame.needs.at(piece.first) + least_length
+    if frame.needs.at(piece.last + 1) < end { outline.add("H{svg.number(end)}") }
+    svg.path("split", outline)
+  }))
+}
