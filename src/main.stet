@@ -9,7 +9,9 @@ import ./orders
 import ./plan { Plan }
 import ./quotes { Quantity, QuoteSheet }
 import ./reports
-import ./split { SellerLimit }
+import ./split
+import ./split_line { SplitLine }
+import ./totals { SellerLimit }
 
 // Finds the cheapest way to buy a part, from a JSON file of suppliers' quotes.
 type Command =
@@ -19,10 +21,15 @@ type Command =
   | split(quotes: cli.FileOrDash, need: Need, SplitOptions)  // share one quantity among suppliers
 
 data ChartOptions {
-  from: Quantity = 1,  // the smallest quantity needed
-  to: Quantity,        // the largest quantity needed
-  out: cli.File?,      // save the chart here, and don't print it
-} where from <= to, "--from is above --to"
+  from: Quantity = 1,     // the smallest quantity needed
+  to: Quantity,           // the largest quantity needed
+  out: cli.File?,         // save the chart here, and don't print it
+  split: Bool,            // add a dashed line for the cheapest split order
+  sellers: SellerLimit?,  // with --split, use at most this many sellers
+}
+  where from <= to, "--from is above --to",
+    split or sellers is none, "--sellers needs --split",
+    not split or to <= costs.max_need, "with --split, --to must be 1 to 1000000"
 
 data GuideOptions {
   from: Quantity = 1,  // the smallest quantity needed
@@ -68,6 +75,16 @@ fn no_split(limit: SellerLimit?, need: Quantity) -> Failure {
   :out_of_stock("no split{among} has the stock to fill a need of {need.with_commas()}")
 }
 
+fn split_chart(sheet: QuoteSheet, options: ChartOptions) -> Text {
+  require options.split
+
+  limit = options.sellers else totals.no_limit
+  lowest = totals.lowest(quotes.sellers(sheet.quotes), limit, options.to)
+  if lowest[options.from] is none { fail no_split(options.sellers, options.from) }
+  plan = Plan(sheet.quotes, Needs { first: options.from, last: options.to })
+  chart.draw(sheet, plan, SplitLine(sheet.quotes, plan, lowest))
+}
+
 // It goes by what's in the file, since quotes that came through a pipe have no name to compare.
 fn holds_quotes(path: Path) -> Bool {
   if io.stat(path)?.kind is not some(:file) { return false }
@@ -90,6 +107,9 @@ fn write(out: Path?, text: Str) {
 
 fn run(command: Command) {
   match command {
+    :chart(file, options) if options.split => {
+      write(options.out?.path(), split_chart(read_quotes(file), options))
+    }
     :chart(file, options) => {
       sheet = load(file, options.from)
       plan = Plan(sheet.quotes, Needs { first: options.from, last: options.to })
@@ -103,7 +123,7 @@ fn run(command: Command) {
     :order(file, need) => write(none, reports.comparison(load(file, need), need))
     :split(file, need, options) => {
       sheet = read_quotes(file)
-      best = split.suggest(sheet.quotes, options.sellers else split.no_limit, need)
+      best = split.suggest(sheet.quotes, options.sellers else totals.no_limit, need)
         else fail no_split(options.sellers, need)
       write(none, reports.split_order(sheet, best, need))
     }

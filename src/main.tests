@@ -278,3 +278,46 @@ test "split refuses a need above a million, no sellers, and mixed shipping" with
     expect refused.exit_code == 2 and refused.stdout == "" and refused.stderr.contains("Northline")
   })
 }
+
+test "chart --split grays out only what no allowed split fills" with scenarios {
+  with_tool(() => {
+    for (flags, first) in [
+      ("", "7,201"),
+      (" --split", "13,041"),
+      (" --split --sellers 1", "9,401"),
+    ] {
+      drawn = run_command("chart - --to 20000{flags}", input: microcontroller)
+      expect drawn.exit_code == 0 and drawn.stdout.contains(">Out of stock from {first}<")
+      expect drawn.stdout.contains(">Split order<") == (flags != "")
+    }
+  })
+}
+
+test "chart --split is drawn if any allowed split fills --from" with scenarios {
+  with_tool(() => {
+    expect run_command("chart - --from 115 --to 200", input: washer).exit_code == 1
+    expect run_command("chart - --from 115 --to 200 --split -o out.svg", input: washer)
+      == CommandResult {}
+    expect scenarios.read_file("out.svg")?.contains(">Split order<") == true
+    expect run_command("chart - --from 116 --to 200 --split", input: washer) == CommandResult {
+      exit_code: 1,
+      stderr: "pricebreak: no split has the stock to fill a need of 116\n",
+    }
+
+    expect run_command("chart - --from 71 --to 200 --split --sellers 1", input: washer).exit_code
+      == 1
+  })
+}
+
+test "chart --split refuses a range above a million, and --sellers needs it" with scenarios {
+  (flags, message) = each(
+    ("--to 1000001 --split", "with --split, --to must be 1 to {costs.max_need}"),
+    ("--to 9 --sellers 2", "--sellers needs --split"),
+    ("--to 9 --split --sellers 0", "--sellers must be at least 1"),
+  )
+
+  with_tool(() => {
+    expect run_command("chart in.json {flags}")
+      == CommandResult { exit_code: 2, stderr: "pricebreak: {message} (see --help)\n" }
+  })
+}

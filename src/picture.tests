@@ -8,9 +8,8 @@ import ./orders
 import ./plan { Plan }
 import ./quotes { Money, PriceBreak, Quantity, Quote, QuoteSheet, UnitPrice, max_quantity }
 import ./shapes { Point, Shape }
-import ./split { SellerLimit }
 import ./split_line { SplitLine }
-import ./totals
+import ./totals { SellerLimit }
 
 // With `sellers`, the chart has a line for splits among that many.
 pub data Request { quotes: List<Quote>, range: Needs, sellers: SellerLimit? = none }

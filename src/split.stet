@@ -3,21 +3,17 @@ import ./costs { Cents, Need }
 import ./orders
 import ./quotes { Money, Quote, Seller }
 import ./shipment { Line }
-import ./totals { Stage }
+import ./totals { SellerLimit, Stage }
 
 // `seller` is a position in `quotes.sellers`.
 pub data Shipment { seller: Size, lines: List<Line> }
 
 pub data Split { shipments: List<Shipment>, total: Money }
 
-// The most sellers that a split may use.
-pub type SellerLimit = Int where it >= 1
-pub const no_limit = Int.max_value()
-
 // Returns the cheapest split, or none if there isn't the stock. A single order wins a tie.
 pub fn suggest(listed: [Quote], limit: SellerLimit, need: Need) -> Split? {
   sellers = quotes.sellers(listed)
-  best = try cheapest(sellers, min(limit, sellers.size), need)
+  best = try cheapest(sellers, limit, need)
   if orders.cheapest_supplier(listed, need) is some(supplier)
       and alone(sellers, listed[supplier], need) is some(single)
       and single.total == best.total {
@@ -39,12 +35,12 @@ fn alone(sellers: [Seller], quote: Quote, need: Need) -> Split? {
 }
 
 // Works back from the last seller, and uses one only if the earlier ones can't match the total.
-fn cheapest(sellers: [Seller], limit: Size, need: Need) -> Split? {
+fn cheapest(sellers: [Seller], limit: SellerLimit, need: Need) -> Split? {
   var stages: List<Stage> = [Stage.first(need)]
   for count in 0..sellers.size { stages.push(stages[count].next(sellers, limit)) }
   total = try stages[sellers.size].within(limit)[need]
 
-  var shipments = List<Shipment>(), allowed = limit, rest: Size = need
+  var shipments = List<Shipment>(), allowed: Int = limit, rest: Size = need
   for seller in reverse 0..sellers.size {
     earlier = stages[seller]
     if earlier.within(allowed)[rest] == stages[seller + 1].within(allowed)[rest] { continue }

@@ -1,9 +1,8 @@
 import ./model { plain_quote }
 import ./orders
 import ./picture { Picture, Request }
-import ./split { SellerLimit }
 import ./split_model { Bazaar }
-import ./totals
+import ./totals { SellerLimit }
 
 fn drawn(listed: [Quote], first: Quantity, last: Quantity, limit: SellerLimit) -> Picture {
   Request { quotes: listed, range: Needs { first, last }, sellers: limit }.picture()

@@ -2,8 +2,12 @@
 import ./costs { Costs, Need }
 import ./quotes { Seller }
 
+// The most sellers that a split may use.
+pub type SellerLimit = Int where it >= 1
+pub const no_limit = Int.max_value()
+
 // Returns the lowest total of each need up to `last`, from at most `limit` of the sellers.
-pub fn lowest(sellers: [Seller], limit: Size, last: Need) -> Costs {
+pub fn lowest(sellers: [Seller], limit: SellerLimit, last: Need) -> Costs {
   var stage = Stage.first(last)
   for _ in sellers { stage = stage.next(sellers, limit) }
   stage.within(limit)
@@ -11,13 +15,13 @@ pub fn lowest(sellers: [Seller], limit: Size, last: Need) -> Costs {
 
 // The lowest totals from the first `count` sellers. There's a table for each limit on how many of
 // them are used, from `fewest` up. The last table also stands for all the higher limits.
-pub data Stage { count: Size, fewest: Size, tables: List<Costs> } where tables.size > 0
+pub data Stage { count: Size, fewest: Int, tables: List<Costs> } where tables.size > 0
 
 pub fn Stage.first(last: Need) -> Stage {
   Stage { count: 0, fewest: 0, tables: [costs.with_no_quotes(last)] }
 }
 
-pub fn Stage.within(self, limit: Size) -> read Costs {
+pub fn Stage.within(self, limit: Int) -> read Costs {
   require limit >= @fewest
 
   @tables[min(limit - @fewest, @tables.size - 1)]
@@ -25,7 +29,7 @@ pub fn Stage.within(self, limit: Size) -> read Costs {
 
 // Takes in the next seller. It keeps only the limits that the later sellers can leave of `limit`,
 // so there's just one table if all the sellers are allowed.
-pub fn Stage.next(self, sellers: [Seller], limit: Size) -> Stage {
+pub fn Stage.next(self, sellers: [Seller], limit: Int) -> Stage {
   require @count < sellers.size
 
   count = @count + 1
@@ -38,7 +42,7 @@ pub fn Stage.next(self, sellers: [Seller], limit: Size) -> Stage {
   Stage { count, fewest, tables }
 }
 
-fn Stage.with_seller(self, seller: Seller, limit: Size) -> Costs {
+fn Stage.with_seller(self, seller: Seller, limit: Int) -> Costs {
   if limit == 0 { return @within(0) }
   costs.with_seller(@within(limit), @within(limit - 1), seller)
 }
