@@ -91,7 +91,7 @@ fn legend_entries(
   }
 
   if has_split {
-    entries.push(LegendEntry { sample: svg.path("split", "M0 0H22"), label: "Split order" })
+    entries.push(LegendEntry { sample: svg.dashed_path("split", "M0 0H22"), label: "Split order" })
   }
 
   if plan.stretches.size > 1 {

@@ -1,6 +1,7 @@
 import ./curve { Needs }
 import ./model { Market, plain_quote }
 import ./quotes { Quantity, Quote, max_quantity }
+import ./totals
 
 fn drawn(quotes: [Quote], first: Quantity, last: Quantity) -> Text {
   draw(QuoteSheet { part: "Bolt", quotes }, Plan(quotes, Needs { first, last }))
@@ -48,6 +49,20 @@ test "needs that nobody can fill are marked" {
   image = drawn(near_and_far()[1..], 1, 1_000)
   expect plotted(image, "unfilled").size == 1 and image.contains(">Out of stock from 901<")
   expect plotted(drawn(near_and_far(), 1, 1_000), "unfilled").is_empty()
+}
+
+test "the split's line and its sample in the legend are dashed, and nothing else is" {
+  listed = near_and_far()
+  plan = Plan(listed, Needs { first: 1, last: 1_000 })
+  splits = SplitLine(listed, plan, totals.lowest(quotes.sellers(listed), 2, 1_000))
+  lines = draw(QuoteSheet { part: "Bolt", quotes: listed }, plan, splits).lines()
+  dashed = lines.filter(line => line.contains("dash"))
+  expect dashed.size == 2 and dashed == lines.filter(line => line.contains("class='split'"))
+  for line in dashed {
+    expect attribute(line, "stroke") == "#000" and attribute(line, "stroke-dasharray") == "6 4"
+  }
+
+  expect not drawn(listed, 1, 1_000).contains("dash")
 }
 
 test "names can't add markup" {
@@ -170,8 +185,6 @@ test "the style sheet leaves suppliers their colors, and shows the lines and the
       and fill.starts_with("#")
       and fill != styled("paper", "fill")
   }
-
-  expect styled("split", "stroke") == "#000" and styled("split", "stroke-dasharray") == "6"
 
   thin = coordinate(styled("supplier", "stroke-width") else "0")
   expect 0.0 < thin < coordinate(styled("best", "stroke-width") else "0")

@@ -69,6 +69,6 @@ pub fn SplitLine.draw(self, frame: Frame) -> Html {
     var outline = frame.outline(piece, need => @total(need))
     end = frame.needs.at(piece.first) + least_length
     if frame.needs.at(piece.last + 1) < end { outline.add("H{svg.number(end)}") }
-    svg.path("split", outline)
+    svg.dashed_path("split", outline)
   }))
 }

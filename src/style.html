@@ -11,7 +11,6 @@ path { fill: none; stroke-linejoin: round }
 .axis { stroke: #8794a0 }
 .supplier { stroke-width: 1.2; stroke-opacity: .5 }
 .best { stroke-width: 3.5 }
-.split { stroke: #000; stroke-width: 1.8; stroke-dasharray: 6 4; stroke-linecap: round }
 .unfilled { fill: #edf0f2 }
 .leader { stroke-width: .8; stroke-opacity: .6 }
 .crossing { fill: #fff; stroke-width: 2 }

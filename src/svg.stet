@@ -29,6 +29,11 @@ pub fn rect(class: Str, x: F64, y: F64, width: F64, height: F64) -> Html {
 
 pub fn path(class: Str, outline: Str) -> Html { "<path class='{class}' d='{outline}'/>\n" }
 
+// Its looks aren't in style.html, so that a chart with no such line doesn't carry them.
+pub fn dashed_path(class: Str, outline: Str) -> Html {
+  "<path class='{class}' d='{outline}' stroke='#000' stroke-width='1.8' stroke-dasharray='6 4' stroke-linecap='round'/>\n"
+}
+
 pub fn dot(class: Str, x: F64, y: F64, radius: F64) -> Html {
   "<circle class='{class}' cx='{number(x)}' cy='{number(y)}' r='{number(radius)}'/>\n"
 }
