@@ -36,17 +36,18 @@ fn alone(sellers: [Seller], quote: Quote, need: Need) -> Split? {
 
 // Works back from the last seller, and uses one only if the earlier ones can't match the total.
 fn cheapest(sellers: [Seller], limit: SellerLimit, need: Need) -> Split? {
-  var stages: List<Stage> = [Stage.first(need)]
-  for count in 0..sellers.size { stages.push(stages[count].next(sellers, limit)) }
-  total = try stages[sellers.size].within(limit)[need]
+  var kept: List<Stage> = [Stage.first(need)]
+  total = try totals.recall(edit kept, sellers, limit, sellers.size).within(limit)[need]
 
-  var shipments = List<Shipment>(), allowed: Int = limit, rest: Size = need
+  var shipments = List<Shipment>(), allowed: Int = limit, rest: Size = need, owed = total
   for seller in reverse 0..sellers.size {
-    earlier = stages[seller]
-    if earlier.within(allowed)[rest] == stages[seller + 1].within(allowed)[rest] { continue }
+    if rest == 0 { break }
+    earlier = totals.recall(edit kept, sellers, limit, seller)
+    if earlier.within(allowed)[rest] == owed { continue }
     allowed -= 1
     lines = shipment.cheapest_lines(earlier.within(allowed), sellers[seller].quotes, rest)
     rest = max(rest - lines.sum(line => Int(line.quantity)), 0)
+    owed = earlier.within(allowed)[rest] else panic("the lines leave a need that can be filled")
     shipments.insert(0, Shipment { seller, lines })
   }
 

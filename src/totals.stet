@@ -46,3 +46,30 @@ fn Stage.with_seller(self, seller: Seller, limit: Int) -> Costs {
   if limit == 0 { return @within(0) }
   costs.with_seller(@within(limit), @within(limit - 1), seller)
 }
+
+// About a gigabyte, as a count of costs.
+const ample_room = 128_000_000
+
+// Returns the stage with `count` sellers, to a caller that asks for them from the last to the
+// first. `kept` begins with just the first stage. If there isn't room to keep them all, this keeps
+// a few, and works the others out a second time.
+pub fn recall(
+  edit kept: List<Stage>,
+  sellers: [Seller],
+  limit: Int,
+  count: Size,
+  room: Size = ample_room,
+) -> Stage {
+  require count <= sellers.size
+
+  stride = sellers.size.isqrt()
+  var stage = kept.pop() else panic("the first stage is kept until it's asked for")
+  while stage.count < count {
+    next = stage.next(sellers, limit)
+    is_small = stage.tables.size * stage.tables[0].size <= room / sellers.size
+    if is_small or stage.count % stride == 0 or count - stage.count <= stride { kept.push(stage) }
+    stage = next
+  }
+
+  stage
+}
