@@ -1,4 +1,5 @@
 import ./model { Market, plain_quote }
+import ./quotes { max_quantity }
 
 test "a line is rounded by itself, and pays no shipping" {
   quote = Quote { ..plain_quote("A", [(1, 0.004)]), stock: 2, shipping: 5 }
