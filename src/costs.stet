@@ -1,4 +1,5 @@
 // Tables of the lowest cost of every need, which are built up a quote at a time.
+import ./budgets { Budget }
 import ./orders { OrderSize, cost_of_parts, price_units_per_cent }
 import ./quotes { Quote, Seller, UnitPrice }
 import ./window
@@ -273,9 +274,23 @@ fn add_line(edit after: Costs, before: Costs, offer: Offer, need: Size, quantity
 // `beside` those of the other sellers that a buyer may use along with it.
 pub fn with_seller(unused: Costs, beside: Costs, seller: Seller) -> Costs {
   require unused.size == beside.size
+  claim budgets.adds_seller(unused, beside, result, seller)
 
   var used: Costs = beside
-  for quote in seller.quotes { used = with_quote(used, quote) }
+  for open, quote in seller.quotes {
+    invariant budgets.prices_lines(used, beside, seller.quotes, open)
+
+    spec before = used
+    used = with_quote(used, quote)
+    proof budgets.one_more_quote(before, used, beside, seller.quotes, open)
+  }
+
+  prove every need in 0..used.size, budget: Budget {
+    left = Budget { cents: budget.cents - seller.shipping.units }
+    is_within(used, need, left.cents)
+      == budgets.buys_lines(beside, seller.quotes, seller.quotes.size, need, left.cents)
+  }
+
   List.filled_by(unused.size, need => {
     parts = used[need] else return unused[need]
     total = parts + seller.shipping.units

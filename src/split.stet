@@ -36,13 +36,13 @@ fn alone(sellers: [Seller], quote: Quote, need: Need) -> Split? {
 
 // Works back from the last seller, and uses one only if the earlier ones can't match the total.
 fn cheapest(sellers: [Seller], limit: SellerLimit, need: Need) -> Split? {
-  var kept: List<Stage> = [Stage.first(need)]
-  total = try totals.recall(edit kept, sellers, limit, sellers.size).within(limit)[need]
+  var kept = List<Stage>()
+  total = try totals.recall(edit kept, sellers, limit, need, sellers.size).within(limit)[need]
 
   var shipments = List<Shipment>(), allowed: Int = limit, rest: Size = need, owed = total
   for seller in reverse 0..sellers.size {
     if rest == 0 { break }
-    earlier = totals.recall(edit kept, sellers, limit, seller)
+    earlier = totals.recall(edit kept, sellers, limit, need, seller)
     if earlier.within(allowed)[rest] == owed { continue }
     allowed -= 1
     lines = shipment.cheapest_lines(earlier.within(allowed), sellers[seller].quotes, rest)

@@ -31,10 +31,10 @@ test "stages are the same whether they were kept or worked out again" {
   }))
 
   (limit, room) = (each(1, 4, no_limit), each(0, 2_000, ample_room))
-  var stages: List<Stage> = [Stage.first(40)], kept: List<Stage> = [Stage.first(40)]
+  var stages: List<Stage> = [Stage.first(40)], kept = List<Stage>()
   for count in 0..sellers.size { stages.push(stages[count].next(sellers, limit)) }
   for count in reverse 0..=sellers.size {
-    expect recall(edit kept, sellers, limit, count, room) == stages[count]
+    expect recall(edit kept, sellers, limit, 40, count, room) == stages[count]
     expect room > 0 or kept.size <= 2 * sellers.size.isqrt()
     expect room < ample_room or kept.size == count
   }
