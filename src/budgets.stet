@@ -185,3 +185,71 @@ pub proof fn one_more_seller(
     })
   }
 }
+
+// A larger budget and more sellers buy whatever less does.
+pub proof fn more_buys_as_much(
+  sellers: [Seller],
+  count: Int,
+  limit: Int,
+  open: Int,
+  need: Int,
+  budget: Int,
+  more_sellers: Int,
+  more_cents: Int,
+) {
+  require more_sellers >= limit, more_cents >= budget
+  decreases (max(count, 0), max(open, 0))
+  claim if buys(sellers, count, limit, open, need, budget) {
+    buys(sellers, count, more_sellers, open, need, more_cents)
+  }
+
+  if 0 <= count < sellers.size and 0 < open <= sellers[count].quotes.size {
+    quote = sellers[count].quotes[open - 1]
+    more_buys_as_much(sellers, count, limit, open - 1, need, budget, more_sellers, more_cents)
+    prove every tier: Int, quantity: Int {
+      if buys(
+        sellers,
+        count,
+        limit,
+        open - 1,
+        max(need - quantity, 0),
+        budget - line_cents(quote, tier, quantity),
+      ) {
+        buys(
+          sellers,
+          count,
+          more_sellers,
+          open - 1,
+          max(need - quantity, 0),
+          more_cents - line_cents(quote, tier, quantity),
+        )
+      }
+    } by {
+      cents = line_cents(quote, tier, quantity)
+      more_buys_as_much(
+        sellers,
+        count,
+        limit,
+        open - 1,
+        max(need - quantity, 0),
+        budget - cents,
+        more_sellers,
+        more_cents - cents,
+      )
+    }
+  } else if 0 < count <= sellers.size {
+    seller = sellers[count - 1]
+    fee = seller.shipping.units
+    more_buys_as_much(sellers, count - 1, limit, 0, need, budget, more_sellers, more_cents)
+    more_buys_as_much(
+      sellers,
+      count - 1,
+      limit - 1,
+      seller.quotes.size,
+      need,
+      budget - fee,
+      more_sellers - 1,
+      more_cents - fee,
+    )
+  }
+}

@@ -55,6 +55,12 @@ fn by_seller(quotes: [Quote]) -> List<List<Quote>> {
 
 // The quotes have to be ones that `parse` accepts.
 pub fn sellers(quotes: [Quote]) -> List<Seller> {
+  claim every quote in quotes {
+    any seller in result { seller.quotes.has(quote) }
+  }
+
+  claim every seller in result, quote in seller.quotes { quotes.has(quote) }
+
   by_seller(quotes).map(group => Seller { shipping: group[0].shipping, quotes: group })
 }
 

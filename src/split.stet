@@ -1,5 +1,6 @@
 // The cheapest way to split a need among sellers.
-import ./costs { Cents, Need }
+import ./budgets { Budget }
+import ./costs { Need }
 import ./orders
 import ./quotes { Money, Quote, Seller }
 import ./shipment { Line }
@@ -10,8 +11,55 @@ pub data Shipment { seller: Size, lines: List<Line> }
 
 pub data Split { shipments: List<Shipment>, total: Money }
 
+// At most `limit` sellers each send some lines that they accept. They're in order, so none is used
+// twice.
+pub spec fn is_allowed(sellers: [Seller], limit: Int, shipments: [Shipment]) -> Bool {
+  shipments.size <= limit
+    and (every sent in shipments {
+      sent.seller < sellers.size
+        and sent.lines.size > 0
+        and shipment.are_accepted(sellers[sent.seller].quotes, sent.lines)
+    })
+    and every later in 0..shipments.size, earlier in 0..later {
+      shipments[earlier].seller < shipments[later].seller
+    }
+}
+
+pub spec fn parts_in(shipments: [Shipment]) -> Int {
+  shipments.sum(sent => shipment.parts_in(sent.lines))
+}
+
+// A seller's invoice has each line, rounded by itself, and the shipping once.
+spec fn invoice(sellers: [Seller], sent: Shipment) -> Int {
+  seller = sellers.get(sent.seller) else return 0
+  shipment.charges(seller.quotes, sent.lines) + seller.shipping.units
+}
+
+pub spec fn invoices(sellers: [Seller], shipments: [Shipment]) -> Int {
+  shipments.sum(sent => invoice(sellers, sent))
+}
+
+// The split is allowed and covers the need, and each of its amounts is what the invoices will say.
+pub spec fn is_sound(split: Split, sellers: [Seller], limit: Int, need: Int) -> Bool {
+  is_allowed(sellers, limit, split.shipments)
+    and parts_in(split.shipments) >= need
+    and split.total.units == invoices(sellers, split.shipments)
+    and every sent in split.shipments {
+      shipment.are_priced(sellers[sent.seller].quotes, sent.lines)
+    }
+}
+
 // Returns the cheapest split, or none if there isn't the stock. A single order wins a tie.
 pub fn suggest(listed: [Quote], limit: SellerLimit, need: Need) -> Split? {
+  claim if result is some(split) { is_sound(split, quotes.sellers(listed), limit, need) }
+  claim every rival: List<Shipment> {
+    if is_allowed(quotes.sellers(listed), limit, rival) and parts_in(rival) >= need {
+      result is some(split) and split.total.units <= invoices(quotes.sellers(listed), rival)
+    }
+  }
+
+  claim result?.total == cheapest(quotes.sellers(listed), limit, need)?.total
+
   sellers = quotes.sellers(listed)
   best = try cheapest(sellers, limit, need)
   if orders.cheapest_supplier(listed, need) is some(supplier)
@@ -25,6 +73,9 @@ pub fn suggest(listed: [Quote], limit: SellerLimit, need: Need) -> Split? {
 
 // Returns one quote's best order, as a split of one line.
 fn alone(sellers: [Seller], quote: Quote, need: Need) -> Split? {
+  claim if result is some(split) { is_sound(split, sellers, 1, need) }
+  claim result?.total == orders.best_order(quote, need)?.cost
+
   order = try orders.best_order(quote, need)
   for position, seller in sellers {
     line = shipment.line_of(seller.quotes, seller.quotes.find(quote) else continue, order)
@@ -36,20 +87,121 @@ fn alone(sellers: [Seller], quote: Quote, need: Need) -> Split? {
 
 // Works back from the last seller, and uses one only if the earlier ones can't match the total.
 fn cheapest(sellers: [Seller], limit: SellerLimit, need: Need) -> Split? {
+  claim if result is some(split) { is_sound(split, sellers, limit, need) }
+  claim every rival: List<Shipment> {
+    if is_allowed(sellers, limit, rival) and parts_in(rival) >= need {
+      result is some(split) and split.total.units <= invoices(sellers, rival)
+    }
+  } by {
+    split_is_tried(sellers, sellers.size, limit, rival, need, Budget {
+      cents: invoices(sellers, rival),
+    })
+  }
+
+  claim every budget: Budget {
+    (result is some(split) and split.total.units <= budget.cents)
+      == budgets.buys(sellers, sellers.size, limit, 0, need, budget.cents)
+  }
+
   var kept = List<Stage>()
   total = try totals.recall(edit kept, sellers, limit, need, sellers.size).within(limit)[need]
 
+  prove budgets.buys(sellers, sellers.size, limit, 0, need, Budget { cents: total }.cents)
   var shipments = List<Shipment>(), allowed: Int = limit, rest: Size = need, owed = total
   for seller in reverse 0..sellers.size {
+    invariant totals.are_kept(kept, sellers, limit, need, seller)
+    invariant is_allowed(sellers, limit, shipments) and allowed == limit - shipments.size
+    invariant shipments.size <= sellers.size - seller
+    invariant every sent in shipments {
+      sent.seller >= seller and shipment.are_priced(sellers[sent.seller].quotes, sent.lines)
+    }
+
+    invariant rest == max(need - parts_in(shipments), 0) and rest <= need
+    invariant owed >= 0 and invoices(sellers, shipments) + owed <= total
+    invariant budgets.buys(sellers, seller, allowed, 0, rest, owed)
+
     if rest == 0 { break }
     earlier = totals.recall(edit kept, sellers, limit, need, seller)
-    if earlier.within(allowed)[rest] == owed { continue }
+    if earlier.within(allowed)[rest] is some(without) and without <= owed {
+      prove budgets.buys(sellers, seller, allowed, 0, rest, Budget { cents: owed }.cents)
+      continue
+    }
+
+    prove not budgets.buys(sellers, seller, allowed, 0, rest, Budget { cents: owed }.cents)
     allowed -= 1
+    spec left = Budget { cents: owed - sellers[seller].shipping.units }
+    proof budgets.stands_in(
+      earlier.table(allowed),
+      sellers,
+      seller,
+      allowed,
+      sellers[seller].quotes.size,
+      rest,
+      left,
+    )
+    proof budgets.more_buys_as_much(
+      sellers,
+      seller,
+      allowed,
+      0,
+      rest,
+      left.cents,
+      allowed + 1,
+      owed,
+    )
     lines = shipment.cheapest_lines(earlier.within(allowed), sellers[seller].quotes, rest)
-    rest = max(rest - lines.sum(line => Int(line.quantity)), 0)
+    prove lines.size > 0
+    rest = max(rest - lines.sum(line => line.quantity), 0)
+    prove costs.is_within(
+      earlier.table(allowed),
+      rest,
+      left.cents - shipment.charges(sellers[seller].quotes, lines),
+    )
     owed = earlier.within(allowed)[rest] else panic("the lines leave a need that can be filled")
+    prove budgets.buys(sellers, seller, allowed, 0, rest, Budget { cents: owed }.cents)
     shipments.insert(0, Shipment { seller, lines })
   }
 
+  // The split costs no more than the lowest total, and it can't cost less.
+  proof split_is_tried(sellers, sellers.size, limit, shipments, need, Budget {
+    cents: invoices(sellers, shipments),
+  })
+
   Split { shipments, total: Money.units(total) }
+}
+
+// Any allowed split is among those that `budgets.buys` tries.
+proof fn split_is_tried(
+  sellers: [Seller],
+  count: Size,
+  limit: Int,
+  shipments: [Shipment],
+  need: Int,
+  budget: Budget,
+) {
+  require count <= sellers.size, every sent in shipments { sent.seller < count }
+  require is_allowed(sellers, limit, shipments), need == 0 or 0 <= need <= parts_in(shipments)
+  require invoices(sellers, shipments) <= budget.cents
+  decreases count
+  claim budgets.buys(sellers, count, limit, 0, need, budget.cents)
+
+  if count > 0 {
+    if shipments.last() is some(sent) and sent.seller == count - 1 {
+      seller = sellers[count - 1]
+      rest = max(need - shipment.parts_in(sent.lines), 0)
+      left = Budget { cents: budget.cents - invoice(sellers, sent) }
+      split_is_tried(sellers, count - 1, limit - 1, shipments[..shipments.size - 1], rest, left)
+      shipment.lines_are_tried(
+        sellers,
+        count - 1,
+        limit - 1,
+        seller.quotes.size,
+        sent.lines,
+        need,
+        budget.cents - seller.shipping.units,
+      )
+    } else {
+      split_is_tried(sellers, count - 1, limit, shipments, need, budget)
+    }
+  }
 }
