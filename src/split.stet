@@ -1,7 +1,7 @@
 // The cheapest way to split a need among sellers.
 import ./budgets { Budget }
 import ./costs { Need }
-import ./orders
+import ./orders { Order }
 import ./quotes { Money, Quote, Seller }
 import ./shipment { Line }
 import ./totals { SellerLimit, Stage }
@@ -58,7 +58,35 @@ pub fn suggest(listed: [Quote], limit: SellerLimit, need: Need) -> Split? {
     }
   }
 
-  claim result?.total == cheapest(quotes.sellers(listed), limit, need)?.total
+  claim every budget: Budget {
+    (result is some(split) and split.total.units <= budget.cents) == budgets.buys(
+      quotes.sellers(listed),
+      quotes.sellers(listed).size,
+      limit,
+      0,
+      need,
+      budget.cents,
+    )
+  }
+
+  // It never costs more than a single order, however few sellers are allowed.
+  claim every quote in listed {
+    if orders.best_order(quote, need) is some(order) {
+      result is some(split) and split.total <= order.cost
+    }
+  } by {
+    if orders.best_order(quote, need) is some(order) {
+      single_order_is_a_split(quotes.sellers(listed), limit, quote, order, need)
+      prove budgets.buys(
+        quotes.sellers(listed),
+        quotes.sellers(listed).size,
+        limit,
+        0,
+        need,
+        Budget { cents: order.cost.units }.cents,
+      )
+    }
+  }
 
   sellers = quotes.sellers(listed)
   best = try cheapest(sellers, limit, need)
@@ -69,6 +97,66 @@ pub fn suggest(listed: [Quote], limit: SellerLimit, need: Need) -> Split? {
   }
 
   best
+}
+
+// The total never falls as the need rises.
+pub proof fn total_never_falls(listed: [Quote], limit: SellerLimit, less: Need, more: Need) {
+  require less <= more
+  claim if suggest(listed, limit, more) returns some(larger)
+      and suggest(listed, limit, less) returns answer {
+    answer is some(smaller) and smaller.total <= larger.total
+  }
+}
+
+// The total never rises when more sellers are allowed.
+pub proof fn more_sellers_never_cost_more(
+  listed: [Quote],
+  few: SellerLimit,
+  many: SellerLimit,
+  need: Need,
+) {
+  require few <= many
+  claim if suggest(listed, few, need) returns some(narrow)
+      and suggest(listed, many, need) returns answer {
+    answer is some(wide) and wide.total <= narrow.total
+  }
+
+  if suggest(listed, few, need) returns some(narrow) {
+    prove is_allowed(quotes.sellers(listed), many, narrow.shipments)
+  }
+}
+
+// The totals that a chart is drawn from are those of the suggested splits.
+pub proof fn chart_has_the_same_totals(
+  listed: [Quote],
+  limit: SellerLimit,
+  need: Need,
+  last: Need,
+) {
+  require need <= last
+  claim if suggest(listed, limit, need) returns answer
+      and totals.lowest(quotes.sellers(listed), limit, last) returns lowest {
+    lowest[need] == answer?.total.units
+  }
+
+  if suggest(listed, limit, need) returns answer
+      and totals.lowest(quotes.sellers(listed), limit, last) returns lowest {
+    sellers = quotes.sellers(listed)
+    if lowest[need] is some(cents) {
+      prove budgets.buys(sellers, sellers.size, limit, 0, need, Budget { cents }.cents)
+    }
+
+    if answer is some(split) {
+      prove budgets.buys(
+        sellers,
+        sellers.size,
+        limit,
+        0,
+        need,
+        Budget { cents: split.total.units }.cents,
+      )
+    }
+  }
 }
 
 // Returns one quote's best order, as a split of one line.
@@ -203,5 +291,24 @@ proof fn split_is_tried(
     } else {
       split_is_tried(sellers, count - 1, limit, shipments, need, budget)
     }
+  }
+}
+
+// A single order is a split of one line, which any limit allows.
+proof fn single_order_is_a_split(
+  sellers: [Seller],
+  limit: SellerLimit,
+  quote: Quote,
+  order: Order,
+  need: Need,
+) {
+  require orders.is_sound(order, quote, need), any seller in sellers { seller.quotes.has(quote) }
+  claim budgets.buys(sellers, sellers.size, limit, 0, need, order.cost.units)
+
+  if sellers.find_where(seller => seller.quotes.has(quote)) is some(position)
+      and sellers[position].quotes.find(quote) is some(at) {
+    line = Line { quote: at, tier: order.tier, quantity: order.quantity, cost: 0 }
+    single: List<Shipment> = [Shipment { seller: position, lines: [line] }]
+    split_is_tried(sellers, sellers.size, limit, single, need, Budget { cents: order.cost.units })
   }
 }

@@ -11,8 +11,12 @@ import ./svg
 // is the end of the range, if no allowed split has the stock for it.
 pub data SplitLine { totals: Costs, lower: List<Needs>, unfilled: Needs? }
 
-// `totals` has to reach the end of the plan's range.
 pub fn SplitLine.new(quotes: [Quote], plan: Plan, take totals: Costs) -> SplitLine {
+  require plan.range.last < totals.size
+  claim if plan.unfilled is some(beyond) and (old totals).get(beyond.first) is some(some(_)) {
+    result.lower.size > 0
+  }
+
   var lower = List<Needs>(), unfilled: Needs? = none
   for stretch in plan.stretches {
     for need in stretch.needs.first..=stretch.needs.last {
@@ -23,6 +27,8 @@ pub fn SplitLine.new(quotes: [Quote], plan: Plan, take totals: Costs) -> SplitLi
 
   if plan.unfilled is some(beyond) {
     for need in beyond.first..=beyond.last {
+      invariant need == beyond.first or lower.size > 0
+
       if totals[need] is none {
         unfilled = Needs { first: need, last: beyond.last }
         break
