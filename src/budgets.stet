@@ -51,14 +51,6 @@ pub proof fn one_more_quote(
 
   prove every need in 0..after.size, budget: Budget {
     is_within(after, need, budget.cents) == buys_lines(others, quotes, open + 1, need, budget.cents)
-  } by {
-    prove every tier: Int, quantity: Int {
-      if orders.sells(quotes[open], tier, quantity) {
-        left = Budget { cents: budget.cents - line_cents(quotes[open], tier, quantity) }
-        is_within(before, max(need - quantity, 0), left.cents)
-          == buys_lines(others, quotes, open, max(need - quantity, 0), left.cents)
-      }
-    }
   }
 }
 

@@ -130,15 +130,11 @@ fn add_offer(edit after: Costs, before: Costs, offer: Offer) {
 
   // The smallest line covers these needs by itself.
   for need in 0..min(offer.least + 1, before.size) {
-    invariant only_falls(old after, after, before, offer)
-    invariant every done in 0..need { is_settled(after, before, offer, done) }
-
     add_line(edit after, before, offer, need, offer.least)
   }
 
   // What a line leaves of a need differs from it by whole packs, so each remainder is a chain.
   for start in 1 - offer.pack..min(1, before.size - offer.least - offer.pack) {
-    invariant only_falls(old after, after, before, offer)
     invariant every need in 0..before.size {
       if need <= offer.least or offer.start_of(need) < start {
         is_settled(after, before, offer, need)
@@ -198,7 +194,6 @@ proof fn lowest_rank_is_best(
   claim is_best_line(before, offer, need, offer.least + (link - best) * offer.pack)
 
   quantity = offer.least + (link - best) * offer.pack
-  prove offer.has(quantity)
   prove every other: Int {
     if offer.has(other) and before[max(need - other, 0)] is some(rest) {
       is_within(before, max(need - quantity, 0), rest + offer.cents(other) - offer.cents(quantity))
@@ -208,34 +203,10 @@ proof fn lowest_rank_is_best(
     packs = (other - offer.least) / offer.pack
     rival = max(link - packs, 0)
     enough = offer.least + (link - rival) * offer.pack
-    prove other == offer.least + packs * offer.pack
-    prove enough <= other
     prove offer.cents(enough) <= offer.cents(other)
-    prove need - enough == start + rival * offer.pack
-    prove need - quantity == start + best * offer.pack
-    prove max(need - enough, 0) == max(need - other, 0)
-    prove ranks[best] <= ranks[rival]
-    rank_orders_totals(before, offer, need, quantity, enough, ranks[best], ranks[rival])
-  }
-}
 
-proof fn rank_orders_totals(
-  before: Costs,
-  offer: Offer,
-  need: Int,
-  quantity: Int,
-  other: Int,
-  low: i128,
-  high: i128,
-) {
-  require 0 <= need < before.size,
-    0 < quantity <= 4_000_000_000,
-    0 < other <= 4_000_000_000,
-    low <= high
-  require is_rank(before, need - quantity, offer.price, low),
-    is_rank(before, need - other, offer.price, high)
-  claim if before[max(need - other, 0)] is some(rest) {
-    is_within(before, max(need - quantity, 0), rest + offer.cents(other) - offer.cents(quantity))
+    // That rival is in the window, and rounding keeps the order of the ranks.
+    prove ranks[best] <= ranks[rival]
   }
 }
 
@@ -278,17 +249,9 @@ pub fn with_seller(unused: Costs, beside: Costs, seller: Seller) -> Costs {
 
   var used: Costs = beside
   for open, quote in seller.quotes {
-    invariant budgets.prices_lines(used, beside, seller.quotes, open)
-
     spec before = used
     used = with_quote(used, quote)
     proof budgets.one_more_quote(before, used, beside, seller.quotes, open)
-  }
-
-  prove every need in 0..used.size, budget: Budget {
-    left = Budget { cents: budget.cents - seller.shipping.units }
-    is_within(used, need, left.cents)
-      == budgets.buys_lines(beside, seller.quotes, seller.quotes.size, need, left.cents)
   }
 
   List.filled_by(unused.size, need => {

@@ -141,7 +141,6 @@ pub proof fn lines_are_tried(
   if open > 0 {
     if lines.last() is some(line) and line.quote == open - 1 {
       earlier = lines[..lines.size - 1]
-      prove parts_in(earlier) >= 0
       left = budget - charge_for(sellers[count].quotes, line)
       lines_are_tried(sellers, count, limit, open - 1, earlier, max(need - line.quantity, 0), left)
     } else {

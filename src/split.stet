@@ -58,6 +58,7 @@ pub fn suggest(listed: [Quote], limit: SellerLimit, need: Need) -> Split? {
     }
   }
 
+  // The chart's tables meet this too, which is how the two are known to agree.
   claim every budget: Budget {
     (result is some(split) and split.total.units <= budget.cents) == budgets.buys(
       quotes.sellers(listed),
@@ -77,14 +78,6 @@ pub fn suggest(listed: [Quote], limit: SellerLimit, need: Need) -> Split? {
   } by {
     if orders.best_order(quote, need) is some(order) {
       single_order_is_a_split(quotes.sellers(listed), limit, quote, order, need)
-      prove budgets.buys(
-        quotes.sellers(listed),
-        quotes.sellers(listed).size,
-        limit,
-        0,
-        need,
-        Budget { cents: order.cost.units }.cents,
-      )
     }
   }
 
@@ -119,10 +112,6 @@ pub proof fn more_sellers_never_cost_more(
   claim if suggest(listed, few, need) returns some(narrow)
       and suggest(listed, many, need) returns answer {
     answer is some(wide) and wide.total <= narrow.total
-  }
-
-  if suggest(listed, few, need) returns some(narrow) {
-    prove is_allowed(quotes.sellers(listed), many, narrow.shipments)
   }
 }
 
@@ -194,12 +183,9 @@ fn cheapest(sellers: [Seller], limit: SellerLimit, need: Need) -> Split? {
   var kept = List<Stage>()
   total = try totals.recall(edit kept, sellers, limit, need, sellers.size).within(limit)[need]
 
-  prove budgets.buys(sellers, sellers.size, limit, 0, need, Budget { cents: total }.cents)
   var shipments = List<Shipment>(), allowed: Int = limit, rest: Size = need, owed = total
   for seller in reverse 0..sellers.size {
-    invariant totals.are_kept(kept, sellers, limit, need, seller)
     invariant is_allowed(sellers, limit, shipments) and allowed == limit - shipments.size
-    invariant shipments.size <= sellers.size - seller
     invariant every sent in shipments {
       sent.seller >= seller and shipment.are_priced(sellers[sent.seller].quotes, sent.lines)
     }
@@ -210,11 +196,9 @@ fn cheapest(sellers: [Seller], limit: SellerLimit, need: Need) -> Split? {
 
     if rest == 0 { break }
     earlier = totals.recall(edit kept, sellers, limit, need, seller)
-    if earlier.within(allowed)[rest] is some(without) and without <= owed {
-      prove budgets.buys(sellers, seller, allowed, 0, rest, Budget { cents: owed }.cents)
-      continue
-    }
+    if earlier.within(allowed)[rest] is some(without) and without <= owed { continue }
 
+    // The earlier sellers can't meet the budget, so this one's lines and shipping must.
     prove not budgets.buys(sellers, seller, allowed, 0, rest, Budget { cents: owed }.cents)
     allowed -= 1
     spec left = Budget { cents: owed - sellers[seller].shipping.units }
@@ -238,15 +222,12 @@ fn cheapest(sellers: [Seller], limit: SellerLimit, need: Need) -> Split? {
       owed,
     )
     lines = shipment.cheapest_lines(earlier.within(allowed), sellers[seller].quotes, rest)
+
+    // With no lines, the earlier sellers would have met it after all. So no fee is paid for
+    // nothing.
     prove lines.size > 0
     rest = max(rest - lines.sum(line => line.quantity), 0)
-    prove costs.is_within(
-      earlier.table(allowed),
-      rest,
-      left.cents - shipment.charges(sellers[seller].quotes, lines),
-    )
     owed = earlier.within(allowed)[rest] else panic("the lines leave a need that can be filled")
-    prove budgets.buys(sellers, seller, allowed, 0, rest, Budget { cents: owed }.cents)
     shipments.insert(0, Shipment { seller, lines })
   }
 

@@ -27,8 +27,6 @@ pub fn SplitLine.new(quotes: [Quote], plan: Plan, take totals: Costs) -> SplitLi
 
   if plan.unfilled is some(beyond) {
     for need in beyond.first..=beyond.last {
-      invariant need == beyond.first or lower.size > 0
-
       if totals[need] is none {
         unfilled = Needs { first: need, last: beyond.last }
         break

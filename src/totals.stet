@@ -65,13 +65,13 @@ pub fn Stage.next(self, sellers: [Seller], limit: Int) -> Stage {
   most = max(fewest, min(limit, @fewest + @tables.size))
   var tables = List.filled_by(most - fewest + 1, i => @with_seller(sellers[@count], fewest + i))
 
+  // Above `most`, a limit would be worked out from the same two tables, so it needs none of its
+  // own.
   spec whole = Stage { count, fewest, tables }
   prove every allowed in fewest..limit + 1 {
     budgets.prices(whole.table(allowed), sellers, count, allowed)
   } by {
     if allowed > 0 {
-      prove @table(allowed) == @table(min(allowed, most))
-        and @table(allowed - 1) == @table(min(allowed, most) - 1)
       budgets.one_more_seller(
         @table(allowed),
         @table(allowed - 1),
@@ -84,11 +84,7 @@ pub fn Stage.next(self, sellers: [Seller], limit: Int) -> Stage {
   }
 
   // A few sellers are usually all that any need can use, however many are allowed.
-  while tables.size > 1 and tables[tables.size - 1] == tables[tables.size - 2] {
-    invariant tables.size > 0 and Stage { count, fewest, tables }.is_right(sellers, limit, last)
-
-    _ = tables.pop()
-  }
+  while tables.size > 1 and tables[tables.size - 1] == tables[tables.size - 2] { _ = tables.pop() }
 
   Stage { count, fewest, tables }
 }

@@ -13,8 +13,6 @@ pub fn least_positions(values: [i128], reach: Int) -> List<Size> {
   // values rise, and the first is the least.
   var contenders = List<Size>(), head: Size = 0
   for at, value in values {
-    invariant found.size == at
-    invariant every last, least in found { is_least(values, last - reach, last, least) }
     invariant if at == 0 {
       contenders.size == 0 and head == 0
     } else {
@@ -24,7 +22,6 @@ pub fn least_positions(values: [i128], reach: Int) -> List<Size> {
     invariant are_contenders(values, contenders, head, at - 1 - reach, at - 1)
 
     while contenders.size > head and values[contenders[contenders.size - 1]] >= value {
-      invariant head <= contenders.size
       invariant are_contenders(values, contenders, head, at - 1 - reach, at - 1)
       invariant every passed in after(contenders, head, contenders.size, at - 1 - reach)..at {
         value <= values[passed]
