@@ -3,12 +3,13 @@
 Charts the cheapest way to buy any quantity of a part. Give it your suppliers' quotes and a range of
 quantities. It draws each supplier's cost on logarithmic axes, traces the cheapest in that supplier's
 color, labels the crossovers, and shades the ranges where buying extra to reach a discount costs
-less. A table under the plot says what to order.
+less. A table under the plot says what to order. It can also split an order among suppliers.
 
     stet build                 # writes tmp/main
     tmp/main chart examples/regulator.json --to 100000 -o tmp/chart.svg
     tmp/main guide examples/regulator.json --from 500 --to 5000    # just the table, as text
     tmp/main order examples/regulator.json 820                     # every supplier, for one need
+    tmp/main split examples/microcontroller.json 3100              # the cheapest mix of suppliers
 
 `--from` is 1 unless you give it. Without `-o` the SVG is printed, and `-` reads the quotes from
 standard input. The exit code is 1 if nobody can fill even the smallest need, 2 for bad input, and 3
@@ -16,6 +17,29 @@ if the output can't be written.
 
 To use the table, find the row with your need. Round the need up to a whole pack, and order that or
 the row's smallest order, whichever is more.
+
+## Splitting an order
+
+`split` prints the cheapest set of lines that together cover a need:
+
+    STM32G071 LQFP48: 3,100 needed
+    Supplier         Order   Each  Shipping      Total
+    Mouser cut tape     60  $2.87     $7.99    $180.19
+    Mouser reel      2,400  $2.05     $0.00  $4,920.00
+    LCSC               640  $1.74    $24.00  $1,137.60
+    In all: 3,100 ordered, 0 spare, $6,237.79.
+    Splitting saves $3,610.20 against Mouser reel alone.
+
+A quote gives at most one line. The line keeps that quote's minimum, pack and stock, reaches its
+breaks by its own quantity, and is rounded by itself. Each seller charges shipping once. `--sellers N`
+allows at most N sellers. The last line compares the split with the top line of `order`.
+
+`chart --split` adds a dashed line, "Split order", wherever a split costs less than the traced line or
+goes on past it. It takes `--sellers` too. Everything else there, and in `guide` and `order`, is about
+single orders.
+
+**For splits, a need or `--to` above 1,000,000 is refused,** with exit code 2. The exit code is 1 if
+no allowed split has the stock.
 
 ## Quotes
 
@@ -36,6 +60,7 @@ the row's smallest order, whichever is more.
 | Field | Meaning | If it's left out |
 |-|-|-|
 | `breaks` | Unit prices, by rising quantity. An order pays the price of the last break that it reaches, for all its parts. Nothing is sold below the first. | required |
+| `seller` | Who ships it, in any case. One seller's quotes ship together, so they're refused if their `shipping` differs. Each keeps its own stock. | the `supplier` |
 | `minimum` | The smallest order. | 1 |
 | `pack` | Orders are multiples of this, such as a reel's size. | 1 |
 | `stock` | The largest order. | no limit |
@@ -44,11 +69,11 @@ the row's smallest order, whichever is more.
 
 Quantities go up to 1,000,000,000, and prices and fees to 10,000,000. A unit price can have six
 decimals. The parts' total is rounded once, with half a cent going up, and then shipping is added.
-Each order goes to one supplier. List a supplier's cut tape and its reels under two names.
+List a seller's cut tape and its reels as two suppliers with one `seller`.
 
 ## What's proved, and what's tested
 
-Proved of the orders, for any quotes:
+Proved of single orders, for any quotes:
 
 - A suggested order covers the need, and breaks no minimum, pack size or stock limit.
 - Its cost is the invoice's, to the cent, and no other order from that supplier covers the need for
@@ -71,22 +96,45 @@ Proved of the plan that `chart` and `guide` show, for any quotes and any range:
   the largest that any of them gets, to the cent.
 - Working out the plan always ends, and never panics, given enough memory.
 
-The proofs begin with quotes that have been read, and stop at the plan's numbers. The rest is only
-tested:
+Proved of splits, for any quotes, need and limit on sellers, whenever the search returns:
+
+- No line breaks a minimum, a pack size or a stock limit, no quote gives two lines, and no more
+  sellers are used than are allowed. The lines cover the need.
+- Each line's parts are priced as on the invoice, and the total is those and each seller's shipping
+  once, to the cent.
+- No allowed split costs less, and nor does any single order. A need is only refused if no allowed
+  split covers it.
+- The total never falls as the need rises, and never rises when more sellers are allowed.
+- The totals that `chart --split` draws from are those that `split` gives.
+
+The proofs begin with quotes that have been read, and stop at the plan's and the split's numbers. The
+rest is only tested:
 
 - **Reading the quotes and the command line,** by examples and generated prices and quantities. So
   are the exit codes, and that a chart isn't saved over a file of quotes.
 - **The text of `guide` and `order`.** It's read back and compared with a model that tries every
   order, for needs up to 60 and prices up to four cents. The same model checks that rows aren't split
   without a reason. Larger amounts have examples.
+- **Which quotes share a seller,** and their order, by examples and by the model below. The proofs
+  take those groups as given, and show only that no quote is lost or made up.
+- **Which split wins a tie, and the text of `split`.** They're compared with a model that tries every
+  split of up to five quotes, for needs up to 30. Larger amounts have examples.
 - **The picture.** Tests read the SVG back, taking costs from the axis labels and suppliers from the
   legend. They compare the axes, lines, shading, crossover labels and table with the proved answers,
   to within a pixel, on generated quotes and on examples up to a billion parts. No test renders it:
   the style sheet only has a check of its colors and line widths. Names are checked for room against
   Helvetica's widths, in ASCII only, so another font or script may be a tight fit.
+- **Where the dashed line is drawn, and where the gray range begins with it.** Those are read back in
+  the same way, on generated quotes up to a need of 30, and on examples up to 60,000.
+- **That the search for a split ends and doesn't panic,** up to a million parts and the largest prices.
 - **That writing the text and the picture doesn't panic,** up to the largest quantities and prices.
 - **That a wide range is quick,** on suppliers that nearly tie for a billion needs.
 
 Time and memory grow with the number of crossovers, since each gets a row. Suppliers with the same
 price and different packs can trade places all the way up: 400,000 crossovers take 3 s and 700 MB, and
 make a 200 MB picture. Give such quotes a narrower range.
+
+A split's time grows with the need and the number of price breaks, and with `--sellers` if that's
+below the number of sellers. A million parts from ten quotes of six breaks take 1 to 4 s and up to
+400 MB. From a hundred such quotes they take 14 s and 900 MB, or 6 minutes and 3.4 GB with
+`--sellers 25`.
