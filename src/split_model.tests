@@ -1,6 +1,5 @@
 // Small generated quotes that share sellers, and a slow model that tries every split of them. The
 // model is written from the rules for splits, and calls none of the program's code.
-import arrays
 import ./model { Purchase, Terms }
 import ./quotes { Money, Quote }
 
@@ -22,15 +21,15 @@ pub fn Bazaar.quotes(self) -> List<Quote> {
 
 // Quantities are scaled down, so that a low stock still reaches the breaks.
 fn Bazaar.quote(self, supplier: Str, shop: Shop, terms: Terms) -> Quote {
-  small = Terms {
+  var small = Terms {
     ..terms,
     first: (terms.first.0.ceil_div(5), terms.first.1),
-    later: arrays.map(terms.later, step => step.map(((gap, price)) => (gap.ceil_div(4), price))),
     minimum: terms.minimum.map(minimum => minimum.ceil_div(3)),
     pack: terms.pack.map(pack => pack.ceil_div(2)),
     stock: terms.stock.map(stock => stock / 3),
   }
 
+  for edit step in small.later { step = step.map(((gap, price)) => (gap.ceil_div(4), price)) }
   Quote { ..small.quote(supplier), seller: "Shop {shop}", shipping: Money.units(@fees[shop]) }
 }
 
