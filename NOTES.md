@@ -2,7 +2,10 @@
 
 ## Open questions
 
-None.
+- **May an order go past a billion parts to ship free?** The ticket says that the limits on quantities
+  stay. I took that to mean the quantities that a buyer types or a quote gives, since a cap on orders
+  would break rule 3. So with no `stock`, a price of $0.000001, a fee of $9,000 and free shipping from
+  $5,000, the suggested order is about five billion parts.
 
 ## Rules that must always hold
 
@@ -18,11 +21,14 @@ None.
 8. No allowed split costs less than the one suggested, so it never costs more than a single order. I'm
    only refused for stock when no allowed split covers my need.
 9. A split's total never falls as my need rises, and never rises when I allow more sellers.
+10. Shipping is dropped exactly when the parts of my order, or of one of my lines from that seller,
+    come to `free_shipping_from` or more.
+11. Quotes without `free_shipping_from` get the same answers as they did before there was such a field.
 
 ## Other rules
 
-- Overbuying is buying extra to reach a discount. Spares that a reel or a minimum forces on the buyer
-  are in the cost and in the suggested order, but aren't shaded.
+- Overbuying is buying extra to reach a discount, which is a price break or free shipping. Spares that
+  a reel or a minimum forces on the buyer are in the cost and in the suggested order, but aren't shaded.
 - A tie stays with the leader, which keeps the line until another supplier is at least a cent cheaper,
   or its stock runs out. So at a tie, the supplier that's named can depend on `--from`.
 - Where several suppliers tie at the start of the range or at a crossover, the first one listed wins.
@@ -30,6 +36,9 @@ None.
   the same cost.
 - Of a supplier's orders that cost the same, the smallest is suggested.
 - A plan may have any number of rows.
+- A row never mixes orders that pay a fee with orders that don't. If `shipping` is 0, none pays one, so
+  reaching `free_shipping_from` doesn't begin a row.
+- Where a lower price takes the parts back under `free_shipping_from`, the fee is charged again.
 - A price may rise at a later break, and is charged as quoted.
 - Quotes are refused for an unknown field, breaks that are out of order, too many decimals, a blank
   name, a control character in a name, or two suppliers whose names differ only in case.
@@ -48,7 +57,9 @@ None.
 - Sellers' names match as suppliers' do, whatever their case or the spaces at their ends. A quote with
   no `seller` has the same seller as one that names its supplier.
 - A split's lines are grouped by seller. Sellers come in the order of their first quotes in the file,
-  and their lines in the file's order. A seller's shipping is on its first line.
+  and their lines in the file's order. A seller's shipping is on its first line, and is $0.00 if any of
+  its lines ships free.
+- A split may have a line that the need doesn't call for, if it costs less than the fee that it drops.
 - If the top line of `order` costs as little as any split, it's the answer. Among other ties, the
   fewest parts come from the quote that would print last, then from the one before, and so on.
 - With `chart --split`, the cost axis makes room for the dashed line too, and the gray range begins at
