@@ -321,3 +321,37 @@ test "chart --split refuses a range above a million, and --sellers needs it" wit
       == CommandResult { exit_code: 2, stderr: "pricebreak: {message} (see --help)\n" }
   })
 }
+
+const northline = """
+  \{"part": "Washer", "quotes": [
+    \{"supplier": "Loose", "seller": "Northline", "shipping": 6, "free_shipping_from": 50,
+     "stock": 300, "breaks": [\{"quantity": 1, "price": 0.1}]},
+    \{"supplier": "Bags", "seller": "Northline", "shipping": 6, "pack": 100,
+     "free_shipping_from": 50, "stock": 400, "breaks": [\{"quantity": 100, "price": 0.08}]}
+  ]}
+  """
+
+test "every command refuses a seller whose quotes differ in free shipping" with scenarios {
+  input = northline.replace(`"free_shipping_from": 50, "stock": 400`, `"stock": 400`)
+  command =
+    each("order - 10", "guide - --to 9", "split - 9", "chart - --to 9", "chart - --to 9 --split")
+  message = "the quotes from Northline ship together, but their free_shipping_from differs"
+  with_tool(() => {
+    expect run_command(command, input)
+      == CommandResult { exit_code: 2, stderr: "pricebreak: -: {message}\n" }
+  })
+}
+
+test "free shipping from a fraction of a cent is refused" with scenarios {
+  input = """
+    \{"part": "Relay", "quotes": [
+      \{"supplier": "Ash", "shipping": 5, "free_shipping_from": 49.995,
+       "breaks": [\{"quantity": 1, "price": 12.5}]}
+    ]}
+    """
+  message = `"quotes[0].free_shipping_from": must have at most 2 digits after the point`
+  with_tool(() => {
+    expect run_command("guide - --to 10", input)
+      == CommandResult { exit_code: 2, stderr: "pricebreak: -: {message}\n" }
+  })
+}

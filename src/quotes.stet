@@ -30,6 +30,7 @@ pub data Quote is Json {
   pack: Quantity = 1,
   stock: Stock? = none,  // none if there's no limit
   shipping: Fee = 0,
+  free_shipping_from: Fee? = none,  // none if the fee is always charged
 }
 
 fn Quote.seller_name(self) -> Text { @seller else @supplier }
@@ -45,8 +46,10 @@ fn has_distinct_suppliers(quotes: [Quote]) -> Bool {
 }
 
 // One seller's quotes ship together, for one fee.
-pub data Seller { shipping: Fee, quotes: List<Quote> }
-  where every quote in quotes { quote.shipping == shipping }
+pub data Seller { shipping: Fee, free_shipping_from: Fee?, quotes: List<Quote> }
+  where every quote in quotes {
+    quote.shipping == shipping and quote.free_shipping_from == free_shipping_from
+  }
 
 // Sellers come in the order of their first quotes, and each one's quotes stay in order.
 fn by_seller(quotes: [Quote]) -> List<List<Quote>> {
@@ -61,17 +64,25 @@ pub fn sellers(quotes: [Quote]) -> List<Seller> {
 
   claim every seller in result, quote in seller.quotes { quotes.has(quote) }
 
-  by_seller(quotes).map(group => Seller { shipping: group[0].shipping, quotes: group })
+  by_seller(quotes).map(group => Seller {
+    shipping: group[0].shipping,
+    free_shipping_from: group[0].free_shipping_from,
+    quotes: group,
+  })
 }
 
-pub data MixedShipping { seller: Text }
+pub data MixedShipping { seller: Text, field: Text }
 
 // Refuses unknown names, since a misspelled "minimum" or "stock" would lead to an impossible order.
 pub fn parse(source: [u8]) -> QuoteSheet {
   sheet = json.decode_strict<QuoteSheet>(source)
   for group in by_seller(sheet.quotes) {
     if group.any(quote => quote.shipping != group[0].shipping) {
-      fail MixedShipping { seller: group[0].seller_name() }
+      fail MixedShipping { seller: group[0].seller_name(), field: "shipping" }
+    }
+
+    if group.any(quote => quote.free_shipping_from != group[0].free_shipping_from) {
+      fail MixedShipping { seller: group[0].seller_name(), field: "free_shipping_from" }
     }
   }
 
@@ -80,6 +91,6 @@ pub fn parse(source: [u8]) -> QuoteSheet {
 
 MixedShipping is Shown {
   fn text(self) -> Text {
-    "the quotes from {@seller} ship together, but their shipping differs"
+    "the quotes from {@seller} ship together, but their {@field} differs"
   }
 }

@@ -23,6 +23,7 @@ test "a quote needs only a supplier and a price" {
     pack: 1,
     stock: none,
     shipping: 0,
+    free_shipping_from: none,
   }
 }
 
@@ -85,6 +86,31 @@ test "a seller's quotes can't differ in shipping" {
     == "the quotes from Ash ship together, but their shipping differs"
 }
 
+test "free shipping has the same limits as the fee" {
+  amount = each("-1", "0", "49.99", "49.995", "10000000", "10000000.01")
+  expect refusal(quote_with(`, "free_shipping_from": ` + amount))
+    == refusal(quote_with(`, "shipping": ` + amount)).replace("shipping", "free_shipping_from")
+}
+
+test "a seller's quotes all ship free from one amount, or none does" {
+  (first, second) = (each("", "0", "50"), each("", "0", "50", "50.01"))
+  fields = [first, second].map(amount => {
+    if amount == "" { "" } else { `, "free_shipping_from": ` + amount }
+  })
+
+  listed = [
+    quote_from("Ash", fields[0]),
+    quote_from("Birch", `, "free_shipping_from": 7`),
+    quote_from("Bags", `, "seller": "ASH"` + fields[1]),
+  ]
+  expect refusal(listed.join(","))
+    == if first == second {
+      "accepted"
+    } else {
+      "the quotes from Ash ship together, but their free_shipping_from differs"
+    }
+}
+
 test "prices are never rounded, reordered or guessed" {
   expect breaks_refusal("") == `"quotes[0].breaks": needs at least one price`
   expect breaks_refusal(`{"quantity": 1, "price": 0.0000001}`)
@@ -107,13 +133,16 @@ test "the part's name and the currency can't have control characters either" {
 test "any price, fee and quantity is read to the last digit" (
   price: UnitPrice,
   fee: Fee,
+  free_from: Fee,
   counts: [Quantity; 4],
 ) {
   dollars = "{price.units / 1_000_000}.{(price.units % 1_000_000).zero_pad(6)}"
   shipping = "{fee.units / 100}.{(fee.units % 100).zero_pad(2)}"
+  amount = "{free_from.units / 100}.{(free_from.units % 100).zero_pad(2)}"
   source = """
     \{"supplier": "A", "breaks": [\{"quantity": {counts[0]}, "price": {dollars}}],
-    "minimum": {counts[1]}, "pack": {counts[2]}, "stock": {counts[3]}, "shipping": {shipping}}
+    "minimum": {counts[1]}, "pack": {counts[2]}, "stock": {counts[3]}, "shipping": {shipping},
+    "free_shipping_from": {amount}}
     """
   expect parse(sheet_with(source)).quotes[0] == Quote {
     supplier: "A",
@@ -122,5 +151,6 @@ test "any price, fee and quantity is read to the last digit" (
     pack: counts[2],
     stock: counts[3],
     shipping: fee,
+    free_shipping_from: free_from,
   }
 }
