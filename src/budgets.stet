@@ -1,7 +1,7 @@
 // The terms that the proofs about splits share. They say which needs a budget can cover, by
 // choosing one line at a time, and none of them is ever run.
-import ./costs { Cents, is_within, line_cents }
-import ./orders
+import ./costs { Cents, is_within }
+import ./orders { line_cents }
 import ./quotes { Quote, Seller }
 
 // It's a record so that a claim about every budget isn't limited to 64 bits.

@@ -1,6 +1,6 @@
 // Tables of the lowest cost of every need, which are built up a quote at a time.
 import ./budgets { Budget }
-import ./orders { OrderSize, cost_of_parts, price_units_per_cent }
+import ./orders { OrderSize, cost_of_parts, line_cents, price_units_per_cent }
 import ./quotes { Quote, Seller, UnitPrice }
 import ./window
 
@@ -12,11 +12,6 @@ pub type Cents = Int where 0 <= it
 
 // Item n is the lowest cost of n parts or more, or none if there isn't the stock.
 pub type Costs = List<Cents?> where 1 <= it.size <= max_need + 1
-
-// What a line's parts cost: its invoice, less the shipping.
-pub spec fn line_cents(quote: Quote, tier: Int, quantity: Int) -> Int {
-  orders.invoice(quote, tier, quantity) - quote.shipping.units
-}
 
 // The table has a cost for this need, and it's within the budget.
 pub spec fn is_within(table: [Cents?], need: Int, budget: Int) -> Bool {

@@ -355,3 +355,64 @@ test "free shipping from a fraction of a cent is refused" with scenarios {
       == CommandResult { exit_code: 2, stderr: "pricebreak: -: {message}\n" }
   })
 }
+
+// The microcontroller's quotes, where Mouser ships free from $50 and Arrow from $100.
+fn with_free_shipping() -> Text {
+  microcontroller
+    .replace(`"shipping": 7.99,`, `"shipping": 7.99, "free_shipping_from": 50,`)
+    .replace(`"shipping": 20,`, `"shipping": 20, "free_shipping_from": 100,`)
+}
+
+test "order shows the shipping that's really charged" with scenarios {
+  large = """
+    STM32G071 LQFP48: 25 needed
+    Supplier         Order  Spare   Each  Shipping      Total
+    Mouser cut tape     25      0  $2.87     $0.00     $71.75
+    LCSC                25      0  $2.22    $24.00     $79.50
+    Arrow              250    225  $2.31     $0.00    $577.50
+    Mouser reel      2,400  2,375  $2.05     $0.00  $4,920.00
+
+    """
+  small = """
+    STM32G071 LQFP48: 2 needed
+    Supplier         Order  Spare   Each  Shipping      Total
+    Mouser cut tape      2      0  $4.12     $7.99     $16.23
+    LCSC                 2      0  $2.61    $24.00     $29.22
+    Arrow              250    248  $2.31     $0.00    $577.50
+    Mouser reel      2,400  2,398  $2.05     $0.00  $4,920.00
+
+    """
+  with_tool(() => {
+    expect run_command("order - 25", input: with_free_shipping()) == CommandResult { stdout: large }
+    expect run_command("order - 2", input: with_free_shipping()) == CommandResult { stdout: small }
+  })
+}
+
+test "an order ships free by its rounded parts, without counting the fee" with scenarios {
+  input = """
+    \{"part": "Relay", "currency": "€", "quotes": [
+      \{"supplier": "Ash", "shipping": 5, "free_shipping_from": 50,
+       "breaks": [\{"quantity": 1, "price": 12.4975}]},
+      \{"supplier": "Birch", "shipping": 5, "free_shipping_from": 50,
+       "breaks": [\{"quantity": 1, "price": 12.49875}]},
+      \{"supplier": "Cedar", "shipping": 5, "free_shipping_from": 50,
+       "breaks": [\{"quantity": 1, "price": 12.5}]},
+      \{"supplier": "Dogwood", "shipping": 9, "free_shipping_from": 0,
+       "breaks": [\{"quantity": 1, "price": 13}]},
+      \{"supplier": "Elm", "shipping": 4, "breaks": [\{"quantity": 1, "price": 12}]}
+    ]}
+    """
+  expected = """
+    Relay: 4 needed
+    Supplier  Order  Spare       Each  Shipping   Total
+    Birch         4      0  €12.49875     €0.00  €50.00
+    Cedar         4      0     €12.50     €0.00  €50.00
+    Dogwood       4      0     €13.00     €0.00  €52.00
+    Elm           4      0     €12.00     €4.00  €52.00
+    Ash           4      0   €12.4975     €5.00  €54.99
+
+    """
+  with_tool(() => {
+    expect run_command("order - 4", input) == CommandResult { stdout: expected }
+  })
+}

@@ -4,13 +4,17 @@ import ./quotes { Money, PriceBreak, Quantity, Quote, UnitPrice }
 
 pub const max_need = 60
 
-// No cheapest order for a need of up to max_need is larger than this, under any `Terms`.
-const max_order = 120
+// No cheapest order for a need of up to max_need is larger than this, under any `Terms`. The
+// last price is reached by 91 parts, and up to 120 more and a pack may cost less than the fee.
+const max_order = 223
 
 type Gap = Int where 1 <= it <= 20
 type Pack = Int where 1 <= it <= 12
 type Count = Int where 0 <= it <= 70
 type Cents = Int where 0 <= it <= 30
+
+// The cents from which an order ships free.
+pub type Amount = Int where 0 <= it <= 120
 
 // Prices are a few cents, in quarters of a cent, so that ties and rounding are common. They may
 // rise from one break to the next.
@@ -50,7 +54,21 @@ pub fn Market.quotes(self) -> List<Quote> {
   quotes
 }
 
+// `cents` includes any shipping.
 pub data Purchase { quantity: Int, cents: Int }
+
+// What the parts come to, for a quantity that reaches some break.
+pub fn parts_cents(quote: Quote, quantity: Int) -> Int {
+  reached = quote.breaks.last_where(step => step.quantity <= quantity) else panic("it's sold")
+  millionths = quantity * reached.price.units
+  millionths / 10_000 + if millionths % 10_000 >= 5_000 { 1 } else { 0 }
+}
+
+// The fee that's charged on an order of this many parts.
+pub fn fee_cents(quote: Quote, quantity: Int) -> Int {
+  amount = quote.free_shipping_from else return quote.shipping.units
+  if parts_cents(quote, quantity) < amount.units { quote.shipping.units } else { 0 }
+}
 
 // Returns every order that the supplier accepts and that covers the need, smallest first.
 pub fn purchases(quote: Quote, need: Int) -> List<Purchase> {
@@ -58,10 +76,11 @@ pub fn purchases(quote: Quote, need: Int) -> List<Purchase> {
   for quantity in need..=max_order {
     if quantity < quote.minimum or quantity % quote.pack != 0 { continue }
     if quote.stock is some(stock) and quantity > stock { continue }
-    reached = quote.breaks.last_where(step => step.quantity <= quantity) else continue
-    millionths = quantity * reached.price.units
-    rounding = if millionths % 10_000 >= 5_000 { 1 } else { 0 }
-    found.push(Purchase { quantity, cents: millionths / 10_000 + rounding + quote.shipping.units })
+    if quantity < quote.breaks[0].quantity { continue }
+    found.push(Purchase {
+      quantity,
+      cents: parts_cents(quote, quantity) + fee_cents(quote, quantity),
+    })
   }
 
   found

@@ -1,11 +1,16 @@
 // What one supplier charges, and the cheapest way to cover a need from it.
-import ./quotes { Money, Quantity, Quote, UnitPrice, max_quantity }
+import ./quotes { Fee, Money, Quantity, Quote, UnitPrice, max_quantity }
 
-// Rounding up to a whole pack can take an order past the largest need.
-pub type OrderSize = Int where 1 <= it <= 2 * max_quantity
+// At a millionth each, it takes this many parts to come to the largest `free_shipping_from`.
+const max_to_ship_free = 10_000_000_000_000
 
-// `tier` is the position of the price break that applies, and `cost` includes shipping.
-pub data Order { quantity: OrderSize, tier: Size, cost: Money }
+// Buying extra to ship free, or rounding up to a whole pack, can take an order past the largest
+// need.
+pub type OrderSize = Int where 1 <= it <= max_to_ship_free + max_quantity
+
+// `tier` is the position of the price break that applies. `shipping` is the fee that's really
+// charged, and `cost` includes it.
+pub data Order { quantity: OrderSize, tier: Size, shipping: Fee, cost: Money }
 
 // A unit price counts in millionths.
 pub const price_units_per_cent = 10_000
@@ -20,19 +25,37 @@ pub spec fn sells(quote: Quote, tier: Int, quantity: Int) -> Bool {
     and (quote.stock is not some(stock) or quantity <= stock)
 }
 
-// The invoice in cents: the parts, rounded once with half a cent going up, and then shipping.
-pub spec fn invoice(quote: Quote, tier: Int, quantity: Int) -> Int {
+// What the parts come to in cents, rounded once with half a cent going up.
+pub spec fn line_cents(quote: Quote, tier: Int, quantity: Int) -> Int {
   price_break = quote.breaks.get(tier) else return 0
-  (quantity * price_break.price.units + 5_000) / 10_000 + quote.shipping.units
+  (quantity * price_break.price.units + 5_000) / 10_000
+}
+
+pub spec fn ships_free(quote: Quote, tier: Int, quantity: Int) -> Bool {
+  quote.free_shipping_from is some(amount) and line_cents(quote, tier, quantity) >= amount.units
+}
+
+pub spec fn shipping_cents(quote: Quote, tier: Int, quantity: Int) -> Int {
+  if ships_free(quote, tier, quantity) { 0 } else { quote.shipping.units }
+}
+
+// The invoice in cents: the parts, and then any shipping.
+pub spec fn invoice(quote: Quote, tier: Int, quantity: Int) -> Int {
+  line_cents(quote, tier, quantity) + shipping_cents(quote, tier, quantity)
 }
 
 pub spec fn is_sound(order: Order, quote: Quote, need: Int) -> Bool {
   order.quantity >= need
     and sells(quote, order.tier, order.quantity)
+    and order.shipping.units == shipping_cents(quote, order.tier, order.quantity)
     and order.cost.units == invoice(quote, order.tier, order.quantity)
 }
 
+// Two billion parts at the highest price, in millionths. An order only has more at a lower price.
+const max_exact_cost: i128 = 2 * 10_000_000_000_000 * max_quantity
+
 pub fn cost_of_parts(quantity: OrderSize, price: UnitPrice) -> Money {
+  require i128(quantity) * price.units <= max_exact_cost
   claim result.units == (quantity * price.units + 5_000) / 10_000
   claim 0 <= result.units <= 2_000_000_000_000_000_000
 
@@ -40,23 +63,73 @@ pub fn cost_of_parts(quantity: OrderSize, price: UnitPrice) -> Money {
   Money.units(Int((exact + price_units_per_cent / 2) / price_units_per_cent))
 }
 
-// Returns the smallest order that covers the need at one break's price. It's also the cheapest.
-pub fn order_in_tier(quote: Quote, tier: Size, need: Quantity) -> Order? {
+// Whether parts that come to this much ship free.
+pub fn is_enough_to_ship_free(quote: Quote, parts: Money) -> Bool {
+  quote.free_shipping_from is some(amount) and parts >= amount
+}
+
+// Returns the fewest parts that ship free at one break's price, or none if no number of them does.
+pub fn fewest_to_ship_free(quote: Quote, tier: Size) -> OrderSize? {
+  require tier < quote.breaks.size
+  claim every quantity: Int {
+    if quantity >= 1 {
+      ships_free(quote, tier, quantity) == (result is some(fewest) and quantity >= fewest)
+    }
+  }
+
+  amount = try quote.free_shipping_from
+  if amount == 0 { return 1 }
+  price = quote.breaks[tier].price
+  if price == 0 { return none }
+
+  // Half a cent less is rounded up to the amount.
+  (amount.units * price_units_per_cent - price_units_per_cent / 2).ceil_div(price.units)
+}
+
+// Returns the smallest order that covers the need at one break's price. With `only_free`, it's the
+// smallest of those that ship free.
+pub fn order_in_tier(quote: Quote, tier: Size, need: Quantity, only_free: Bool = false) -> Order? {
+  require tier < quote.breaks.size
+  claim if result is some(order) { is_sound(order, quote, need) and order.tier == tier }
+  claim if only_free and result is some(order) { ships_free(quote, tier, order.quantity) }
+  claim every quantity: Int {
+    if quantity >= need
+        and sells(quote, tier, quantity)
+        and (not only_free or ships_free(quote, tier, quantity)) {
+      result is some(order)
+        and order.quantity <= quantity
+        and line_cents(quote, tier, order.quantity) <= line_cents(quote, tier, quantity)
+    }
+  }
+
+  price_break = quote.breaks[tier]
+  var least: Int = max(need, max(quote.minimum, price_break.quantity))
+  if only_free { least = max(least, try fewest_to_ship_free(quote, tier)) }
+  quantity = least.round_up(quote.pack)
+  if quote.breaks.get(tier + 1) is some(next) and quantity >= next.quantity { return none }
+  if quote.stock is some(stock) and quantity > stock { return none }
+  parts = cost_of_parts(quantity, price_break.price)
+  shipping: Fee = if is_enough_to_ship_free(quote, parts) { 0 } else { quote.shipping }
+  Order { quantity, tier, shipping, cost: parts + shipping }
+}
+
+// Returns the cheapest order that covers the need at one break's price. That's the smallest, unless
+// the extra parts that it takes to ship free cost less than the fee.
+fn best_in_tier(quote: Quote, tier: Size, need: Quantity) -> Order? {
   require tier < quote.breaks.size
   claim if result is some(order) { is_sound(order, quote, need) and order.tier == tier }
   claim every quantity: Int {
     if quantity >= need and sells(quote, tier, quantity) {
       result is some(order)
-        and order.quantity <= quantity
         and order.cost.units <= invoice(quote, tier, quantity)
+        and (order.quantity <= quantity or order.cost.units < invoice(quote, tier, quantity))
     }
   }
 
-  price_break = quote.breaks[tier]
-  quantity = max(need, max(quote.minimum, price_break.quantity)).round_up(quote.pack)
-  if quote.breaks.get(tier + 1) is some(next) and quantity >= next.quantity { return none }
-  if quote.stock is some(stock) and quantity > stock { return none }
-  Order { quantity, tier, cost: cost_of_parts(quantity, price_break.price) + quote.shipping }
+  smallest = try order_in_tier(quote, tier, need)
+  if smallest.shipping == 0 { return smallest }
+  free = order_in_tier(quote, tier, need, only_free: true) else return smallest
+  if free.cost < smallest.cost { free } else { smallest }
 }
 
 // Returns the cheapest order that covers the need, and the smallest of those that tie. It's none if
@@ -69,7 +142,7 @@ pub fn best_order(quote: Quote, need: Quantity) -> Order? {
     }
   }
 
-  claim if result is some(order) { order_in_tier(quote, order.tier, need) == order }
+  claim if result is some(order) { best_in_tier(quote, order.tier, need) == order }
   claim every tier: Int, quantity: Int {
     if result is some(order)
         and need <= quantity < order.quantity
@@ -80,7 +153,7 @@ pub fn best_order(quote: Quote, need: Quantity) -> Order? {
 
   var best: Order? = none
   for tier in 0..quote.breaks.size {
-    order = order_in_tier(quote, tier, need) else continue
+    order = best_in_tier(quote, tier, need) else continue
     if best is not some(leader) or order.cost < leader.cost { best = order }
   }
 

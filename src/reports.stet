@@ -25,7 +25,7 @@ pub fn comparison(sheet: QuoteSheet, need: Quantity) -> Text {
       order.quantity.with_commas(),
       (order.quantity - need).with_commas(),
       wording.unit_price(sheet, quote.breaks[order.tier].price),
-      wording.money(sheet, quote.shipping),
+      wording.money(sheet, order.shipping),
       wording.money(sheet, order.cost),
     ])
   }

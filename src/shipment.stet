@@ -1,7 +1,7 @@
 // Chooses the lines to order from one seller.
 import ./budgets { Budget }
-import ./costs { Cents, Costs, Need, is_within, line_cents }
-import ./orders { Order }
+import ./costs { Cents, Costs, Need, is_within }
+import ./orders { Order, line_cents }
 import ./quotes { Money, Quote, Seller }
 
 // `quote` is a position among the seller's quotes, and `cost` leaves out the shipping.
@@ -33,13 +33,8 @@ pub spec fn are_priced(quotes: [Quote], lines: [Line]) -> Bool {
   every line in lines { line.cost.units == charge_for(quotes, line) }
 }
 
-pub fn line_of(quotes: [Quote], quote: Size, order: Order) -> Line {
-  Line {
-    quote,
-    tier: order.tier,
-    quantity: order.quantity,
-    cost: order.cost - quotes[quote].shipping,
-  }
+pub fn line_of(quote: Size, order: Order) -> Line {
+  Line { quote, tier: order.tier, quantity: order.quantity, cost: order.cost - order.shipping }
 }
 
 // Returns the lines that make the need cheapest, where `others` has the cost of what they leave.
@@ -77,7 +72,7 @@ pub fn cheapest_lines(others: Costs, quotes: [Quote], need: Need) -> List<Line> 
 
     total = tables[quote + 1][rest] else panic("these quotes were chosen for covering the need")
     if tables[quote][rest] == total { continue }
-    line = line_of(quotes, quote, smallest_order(tables[quote], quotes[quote], rest, total))
+    line = line_of(quote, smallest_order(tables[quote], quotes[quote], rest, total))
     lines.insert(0, line)
     rest = max(rest - line.quantity, 0)
   }
@@ -109,7 +104,7 @@ fn smallest_order(others: Costs, quote: Quote, need: Need, total: Cents) -> Orde
 
     order = orders.just_enough(quote, wanted) else break
     rest = others[max(need - order.quantity, 0)] else continue
-    if order.cost.units - quote.shipping.units <= total - rest { return order }
+    if order.cost.units - order.shipping.units <= total - rest { return order }
   }
 
   orders.best_order(quote, need) else panic("some line has that total")

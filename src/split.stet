@@ -155,7 +155,7 @@ fn alone(sellers: [Seller], quote: Quote, need: Need) -> Split? {
 
   order = try orders.best_order(quote, need)
   for position, seller in sellers {
-    line = shipment.line_of(seller.quotes, seller.quotes.find(quote) else continue, order)
+    line = shipment.line_of(seller.quotes.find(quote) else continue, order)
     return Split { shipments: [Shipment { seller: position, lines: [line] }], total: order.cost }
   }
 
