@@ -75,6 +75,27 @@ test "a larger pack whose waste is always rounded away is traced at once" {
   expect traced([pairs, singles], 1, max_quantity) == [(1, max_quantity, 0)]
 }
 
+test "suppliers that run side by side up to free shipping, and after it, are traced at once" {
+  one = Quote {
+    ..plain_quote("One", [(1, 0.005)]),
+    pack: each(1, 2),
+    shipping: each(0, 5, 100_000),
+    free_shipping_from: 2_000_000,
+  }
+
+  twin = Quote { ..one, supplier: "Twin", pack: 1 }
+  expect traced([one, twin], 1, max_quantity) == [(1, max_quantity, 0)]
+  expect traced([one, Quote { ..twin, free_shipping_from: none }], 1, max_quantity)
+    == [(1, max_quantity, 0)]
+}
+
+test "a rival that only ships free far up the range takes over at an exact quantity" {
+  pairs = Quote { ..plain_quote("Pairs", [(1, 0.005)]), pack: 2, shipping: 5 }
+  singles = Quote { ..pairs, supplier: "Singles", pack: 1, free_shipping_from: 2_000_000 }
+  expect traced([pairs, singles], 1, max_quantity)
+    == [(1, 399_999_000, 0), (399_999_001, max_quantity, 1)]
+}
+
 type SmallPack = Int where 1 <= it <= 12
 type QuarterCents = Int where 1 <= it <= 16
 
@@ -98,6 +119,38 @@ test "however close two suppliers are, the next crossover is found at once" (
 
       leader = orders.cheapest_supplier(quotes, discount_from) else panic("there's no stock limit")
       last = last_win(quotes, leader, Needs { first: discount_from, last: max_quantity })
+      expect is_lowest(quotes, leader, last)
+      expect last == max_quantity or not is_lowest(quotes, leader, last + 1)
+    }
+  }
+}
+
+type Dollars = Int where 0 <= it <= 10_000_000
+
+// As above, but each supplier may drop its fee anywhere in the range.
+test "wherever two close suppliers begin to ship free, the next crossover is found at once" (
+  packs: (SmallPack, SmallPack),
+  quarters: QuarterCents,
+  amounts: (Dollars?, Dollars?),
+  first: Quantity,
+) {
+  price = quarters * 2_500
+  waste = (packs.0 - packs.0.gcd(packs.1)) * price / 10_000
+  for millionths in -1..=1 {
+    for extra in max(waste - 1, 0)..=waste + 1 {
+      both = [
+        (packs.0, price, 500, amounts.0),
+        (packs.1, price + millionths, 500 + extra, amounts.1),
+      ]
+      quotes = both.map(terms => Quote {
+        ..plain_quote("Close", [(1, UnitPrice.units(terms.1))]),
+        pack: terms.0,
+        shipping: Money.units(terms.2),
+        free_shipping_from: terms.3.map(dollars => Money.units(dollars * 100)),
+      })
+
+      leader = orders.cheapest_supplier(quotes, first) else panic("there's no stock limit")
+      last = last_win(quotes, leader, Needs { first, last: max_quantity })
       expect is_lowest(quotes, leader, last)
       expect last == max_quantity or not is_lowest(quotes, leader, last + 1)
     }

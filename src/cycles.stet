@@ -68,16 +68,18 @@ fn common_multiple(a: Quantity, b: Quantity) -> Quantity? {
   Quantity.of(a / a.gcd(b) * b)
 }
 
-// Whether the best order for each of these needs is the next whole pack, at this price.
+// Whether the best order for each of these needs is the next whole pack, at this price and one fee.
 fn is_steady(quote: Quote, price: UnitPrice, first: Quantity, last: Quantity) -> Bool {
-  tier = best_order(quote, last)?.tier else return false
-  quote.breaks[tier].price == price
-    and first >= max(quote.breaks[tier].quantity, quote.minimum)
-    and best_order(quote, first)?.tier == tier
+  rate = best_order(quote, last)?.rate() else return false
+  quote.breaks[rate.tier].price == price
+    and first >= max(quote.breaks[rate.tier].quantity, quote.minimum)
+    and orders.shipping_on(quote, rate.tier, first) == rate.shipping
+    and best_order(quote, first)?.rate() == rate
 }
 
+// What the parts come to, before shipping.
 spec fn steady_cost(quote: Quote, price: UnitPrice, need: Int) -> Int {
-  (need.round_up(quote.pack) * price.units + 5_000) / 10_000 + quote.shipping.units
+  (need.round_up(quote.pack) * price.units + 5_000) / 10_000
 }
 
 proof fn has_steady_cost(
@@ -89,10 +91,11 @@ proof fn has_steady_cost(
 ) {
   require first <= need <= last, is_steady(quote, price, first, last)
   claim best_order(quote, need) is some(order)
-    and order.cost.units == steady_cost(quote, price, need)
+    and best_order(quote, last) is some(largest)
+    and order.cost.units == steady_cost(quote, price, need) + largest.shipping.units
 
-  orders.tier_never_falls(quote, first, need)
-  orders.tier_never_falls(quote, need, last)
+  orders.rate_never_goes_back(quote, first, need)
+  orders.rate_never_goes_back(quote, need, last)
 }
 
 // Whole packs that cost whole cents add the same amount to any need's cost.

@@ -416,3 +416,24 @@ test "an order ships free by its rounded parts, without counting the fee" with s
     expect run_command("order - 4", input) == CommandResult { stdout: expected }
   })
 }
+
+test "guide begins a row where the fee is dropped" with scenarios {
+  input = """
+    \{"part": "Relay", "quotes": [
+      \{"supplier": "Ash", "shipping": 5, "free_shipping_from": 50,
+       "breaks": [\{"quantity": 1, "price": 12.5}]},
+      \{"supplier": "Birch", "shipping": 6, "breaks": [\{"quantity": 1, "price": 12.2}]}
+    ]}
+    """
+  expected = """
+    Relay: 1–30 needed
+    Need   Supplier  Order  Each    Total            Overbuying saves
+    1–3    Ash       1–3    $12.50  $17.50–$42.50
+    4–20   Ash       4–20   $12.50  $50.00–$250.00
+    21–30  Birch     21–30  $12.20  $262.20–$372.00
+
+    """
+  with_tool(() => {
+    expect run_command("guide - --to 30", input) == CommandResult { stdout: expected }
+  })
+}

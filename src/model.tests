@@ -14,7 +14,7 @@ type Count = Int where 0 <= it <= 70
 type Cents = Int where 0 <= it <= 30
 
 // The cents from which an order ships free.
-pub type Amount = Int where 0 <= it <= 120
+type Amount = Int where 0 <= it <= 120
 
 // Prices are a few cents, in quarters of a cent, so that ties and rounding are common. They may
 // rise from one break to the next.
@@ -27,6 +27,7 @@ pub data Terms {
   pack: Pack?,
   stock: Count?,
   shipping: Cents,
+  free_from: Amount?,
 }
 
 pub data Market { first: Terms, second: Terms, third: Terms? }
@@ -45,6 +46,7 @@ pub fn Terms.quote(self, supplier: Str) -> Quote {
     pack: @pack else 1,
     stock: @stock,
     shipping: Money.units(@shipping),
+    free_shipping_from: @free_from.map(cents => Money.units(cents)),
   }
 }
 

@@ -12,6 +12,11 @@ pub type OrderSize = Int where 1 <= it <= max_to_ship_free + max_quantity
 // charged, and `cost` includes it.
 pub data Order { quantity: OrderSize, tier: Size, shipping: Fee, cost: Money }
 
+// Among one supplier's orders at the same rate, more parts never cost less.
+pub data Rate { tier: Size, shipping: Fee }
+
+pub fn Order.rate(self) -> Rate { Rate { tier: @tier, shipping: @shipping } }
+
 // A unit price counts in millionths.
 pub const price_units_per_cent = 10_000
 
@@ -61,6 +66,16 @@ pub fn cost_of_parts(quantity: OrderSize, price: UnitPrice) -> Money {
 
   exact: i128 = quantity * price.units
   Money.units(Int((exact + price_units_per_cent / 2) / price_units_per_cent))
+}
+
+// Returns the fee that's charged on this many parts, at one break's price.
+pub fn shipping_on(quote: Quote, tier: Size, quantity: Quantity) -> Fee {
+  require tier < quote.breaks.size
+  claim result.units == shipping_cents(quote, tier, quantity)
+
+  if quote.free_shipping_from is none { return quote.shipping }
+  parts = cost_of_parts(quantity, quote.breaks[tier].price)
+  if is_enough_to_ship_free(quote, parts) { 0 } else { quote.shipping }
 }
 
 // Whether parts that come to this much ship free.
@@ -184,21 +199,23 @@ pub proof fn supplier_cost_never_falls(quote: Quote, less: Quantity, more: Quant
   }
 }
 
-// A larger need never goes back to an earlier price break.
-pub proof fn tier_never_falls(quote: Quote, less: Quantity, more: Quantity) {
+// A larger need never goes back to an earlier price break, or to a fee at the same one.
+pub proof fn rate_never_goes_back(quote: Quote, less: Quantity, more: Quantity) {
   require less <= more
   claim if best_order(quote, more) is some(larger) {
-    best_order(quote, less) is some(smaller) and smaller.tier <= larger.tier
+    best_order(quote, less) is some(smaller)
+      and smaller.tier <= larger.tier
+      and (smaller.tier < larger.tier or smaller.shipping >= larger.shipping)
   }
 }
 
-// While the price stays the same, the best order only grows to the next whole pack that covers the
+// While the rate stays the same, the best order only grows to the next whole pack that covers the
 // need.
 pub proof fn grows_by_packs(quote: Quote, less: Quantity, more: Quantity) {
   require less <= more
   claim if best_order(quote, less) is some(smaller)
       and best_order(quote, more) is some(larger)
-      and smaller.tier == larger.tier {
+      and smaller.rate() == larger.rate() {
     larger.quantity == max(more.round_up(quote.pack), smaller.quantity)
   }
 }

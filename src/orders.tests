@@ -70,8 +70,8 @@ test "an order goes past the largest need, if that's the cheapest way to ship fr
     == 10_000_999_989_999
 }
 
-test "a supplier's best order matches trying every order" (terms: Terms, amount: model.Amount?) {
-  quote = Quote { ..terms.quote("A"), free_shipping_from: amount.map(cents => Money.units(cents)) }
+test "a supplier's best order matches trying every order" (terms: Terms) {
+  quote = terms.quote("A")
   for need in 1..=model.max_need {
     expect best_order(quote, need).map(order => (Int(order.quantity), order.cost.units))
       == model.cheapest(quote, need).map(purchase => (purchase.quantity, purchase.cents))

@@ -42,11 +42,13 @@ pub fn saving(quotes: [Quote], need: Quantity) -> Money {
   plain - best
 }
 
-// Where overbuying pays, the suggested order really does buy extra, to reach a later price break.
-pub proof fn reaches_for_a_break(quotes: [Quote], supplier: Size, need: Quantity) {
+// Where overbuying pays, the suggested order really does buy extra, to reach a later price break or
+// to ship free.
+pub proof fn reaches_for_a_discount(quotes: [Quote], supplier: Size, need: Quantity) {
   require orders.is_cheapest(quotes, supplier, need), overbuying_pays(quotes, need)
   claim best_order(quotes[supplier], need) is some(order)
-    and need < quotes[supplier].breaks[order.tier].quantity
+    and (need < quotes[supplier].breaks[order.tier].quantity
+      or order.shipping.units < orders.shipping_cents(quotes[supplier], order.tier, need))
 }
 
 // Returns a need up to which overbuying keeps paying, or keeps not paying.
@@ -65,7 +67,7 @@ pub fn last_alike(quotes: [Quote], range: Needs) -> Quantity {
 
   pays = saving(quotes, range.first) > 0
   last = search.furthest(range.first, range.last, end => {
-    same_tiers(quotes, range.first, end) and (saving(quotes, end) > 0) == pays
+    same_rates(quotes, range.first, end) and (saving(quotes, end) > 0) == pays
   })
 
   prove every need: Quantity {
@@ -75,7 +77,7 @@ pub fn last_alike(quotes: [Quote], range: Needs) -> Quantity {
     }
   } by {
     if range.first < last {
-      same_tiers_between(quotes, range.first, need, last)
+      same_rates_between(quotes, range.first, need, last)
       keeps_paying(quotes, range.first, need)
 
       // If it paid in the middle, it would still pay at the end.
@@ -86,20 +88,20 @@ pub fn last_alike(quotes: [Quote], range: Needs) -> Quantity {
   last
 }
 
-// Whether buying just enough gets the same price from each supplier at both needs.
-fn same_tiers(quotes: [Quote], first: Quantity, last: Quantity) -> Bool {
-  quotes.all(quote => just_enough(quote, first)?.tier == just_enough(quote, last)?.tier)
+// Whether buying just enough gets the same price and fee from each supplier at both needs.
+fn same_rates(quotes: [Quote], first: Quantity, last: Quantity) -> Bool {
+  quotes.all(quote => just_enough(quote, first)?.rate() == just_enough(quote, last)?.rate())
 }
 
-proof fn same_tiers_between(quotes: [Quote], first: Quantity, need: Quantity, last: Quantity) {
-  require first <= need <= last, same_tiers(quotes, first, last)
-  claim same_tiers(quotes, first, need) and same_tiers(quotes, need, last)
+proof fn same_rates_between(quotes: [Quote], first: Quantity, need: Quantity, last: Quantity) {
+  require first <= need <= last, same_rates(quotes, first, last)
+  claim same_rates(quotes, first, need) and same_rates(quotes, need, last)
 }
 
-// Between price breaks, the discounted order's cost stands still while just enough costs more and
-// more. So once overbuying pays, it pays up to the next break, and the saving never shrinks.
+// Between discounts, the discounted order's cost stands still while just enough costs more and
+// more. So once overbuying pays, it pays up to the next discount, and the saving never shrinks.
 proof fn keeps_paying(quotes: [Quote], first: Quantity, last: Quantity) {
-  require first <= last, same_tiers(quotes, first, last)
+  require first <= last, same_rates(quotes, first, last)
   claim if overbuying_pays(quotes, first) { overbuying_pays(quotes, last) }
   claim saving(quotes, first) <= saving(quotes, last)
 
@@ -109,7 +111,7 @@ proof fn keeps_paying(quotes: [Quote], first: Quantity, last: Quantity) {
     }
   }
 
-  // The discounted order is past the next break, so it covers the later need too.
+  // The discounted order is past the next change of rate, so it covers the later need too.
   prove every quote in quotes {
     if best_order(quote, first) is some(order) and beats_just_enough(quotes, first, order.cost) {
       best_order(quote, last) is some(later) and later.cost <= order.cost

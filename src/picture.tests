@@ -142,6 +142,9 @@ pub fn examples() -> List<Request> {
     Quote { ..plain_quote("Supplier {n}", [(1, UnitPrice.units(n * 250_000))]), stock: 10 * n * n }
   })
 
+  // It pays to buy extra from some of these to ship free.
+  shipped = sample.quotes.map(quote => Quote { ..quote, free_shipping_from: 50 })
+
   [
     request(sample.quotes, 1, 100_000),
     request(sample.quotes, 600, 15_000),
@@ -153,6 +156,7 @@ pub fn examples() -> List<Request> {
     request(relay, 1, 2_000),
     request([plain_quote("Free", [(1, 0)])], 1, 10),
     request([plain_quote("Dearest", [(1, 10_000_000)])], max_quantity - 9, max_quantity),
+    request(shipped, 1, 100_000),
   ]
 }
 
@@ -190,5 +194,9 @@ fn Zoom.enlarge(self, quote: Quote) -> Quote {
     pack: if quote.pack == 1 { 1 } else { quote.pack * @quantities },
     stock: quote.stock.map(stock => stock * @quantities),
     shipping: Money.units(quote.shipping.units * @quantities * @prices),
+    free_shipping_from: quote.free_shipping_from.map(amount => {
+      // The largest amounts would be past the limit on a quote's, so they stop there.
+      Money.units(min(amount.units * @quantities * @prices, 1_000_000_000))
+    }),
   }
 }

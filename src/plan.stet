@@ -5,8 +5,8 @@ import ./overbuying { overbuying_pays }
 import ./quotes { Money, Quantity, Quote }
 import ./search
 
-// Needs that are all best met by one supplier at one unit price. Overbuying pays for all of them or
-// for none. `most_saved` is the most that it saves on any of them.
+// Needs that are all best met by one supplier at one unit price and one fee. Overbuying pays for
+// all of them or for none. `most_saved` is the most that it saves on any of them.
 pub data Row { needs: Needs, supplier: Size, most_saved: Money }
 
 pub fn Row.is_overbuying(self) -> Bool { @most_saved > 0 }
@@ -40,6 +40,14 @@ pub fn Plan.new(quotes: [Quote], range: Needs) -> Plan {
     if row.needs.first <= need <= row.needs.last { is_best_to_follow(quotes, row, need) }
   } by {
     right_row_is_best_to_follow(quotes, row, need)
+  }
+
+  // A row never mixes orders that pay a fee with orders that don't.
+  claim every row in result.rows, need: Quantity {
+    if row.needs.first <= need <= row.needs.last {
+      orders.best_order(quotes[row.supplier], need)?.shipping
+        == orders.best_order(quotes[row.supplier], row.needs.first)?.shipping
+    }
   }
 
   // The chart names one order for a whole shaded range, and draws its cost as level.
@@ -94,29 +102,29 @@ fn rows_of(quotes: [Quote], stretch: Stretch) -> List<Row> {
     invariant divides(rows, stretch.needs.first, first) and first <= stretch.needs.last + 1
     invariant every row in rows { is_inside(row, stretch) and is_right(quotes, row) }
 
-    // A larger need never gets an earlier tier, so this finds where the tier ends.
-    tier = suggested_order(quote, first).tier
-    tier_end = search.furthest(
+    // A larger need never goes back to an earlier rate, so this finds where the rate ends.
+    rate = suggested_order(quote, first).rate()
+    rate_end = search.furthest(
       first,
       stretch.needs.last,
-      need => orders.best_order(quote, need)?.tier == tier,
+      need => orders.best_order(quote, need)?.rate() == rate,
     )
-    last = overbuying.last_alike(quotes, Needs { first, last: tier_end })
+    last = overbuying.last_alike(quotes, Needs { first, last: rate_end })
     prove every need: Quantity {
-      if first <= need <= last { orders.best_order(quote, need)?.tier == tier }
+      if first <= need <= last { orders.best_order(quote, need)?.rate() == rate }
     } by {
-      orders.tier_never_falls(quote, first, need)
-      orders.tier_never_falls(quote, need, tier_end)
+      orders.rate_never_goes_back(quote, first, need)
+      orders.rate_never_goes_back(quote, need, rate_end)
     }
 
-    // The saving only grows up to `last`, since no supplier reaches a price break before then.
+    // The saving only grows up to `last`, since no supplier's rate changes before then.
     most_saved = overbuying.saving(quotes, last)
     var row = Row { needs: Needs { first, last }, supplier: stretch.supplier, most_saved }
 
-    // A rival's price break can end the search without changing anything for the buyer.
+    // A rival's change of rate can end the search without changing anything for the buyer.
     if rows.last() is some(previous)
         and previous.is_overbuying() == row.is_overbuying()
-        and suggested_order(quote, previous.needs.last).tier == tier {
+        and suggested_order(quote, previous.needs.last).rate() == rate {
       row.needs = Needs { first: previous.needs.first, last }
       row.most_saved = max(most_saved, previous.most_saved)
       _ = rows.pop()
@@ -155,15 +163,15 @@ spec fn is_inside(row: Row, stretch: Stretch) -> Bool {
 // All that a row says is true for each of its needs.
 spec fn is_right(quotes: [Quote], row: Row) -> Bool {
   curve.wins(quotes, row.supplier, row.needs.first, row.needs.last)
-    and has_one_price(quotes[row.supplier], row.needs)
+    and has_one_rate(quotes[row.supplier], row.needs)
     and is_marked_right(quotes, row)
     and has_largest_saving(quotes, row)
 }
 
-spec fn has_one_price(quote: Quote, needs: Needs) -> Bool {
+spec fn has_one_rate(quote: Quote, needs: Needs) -> Bool {
   every need: Quantity {
     if needs.first <= need <= needs.last {
-      orders.best_order(quote, need)?.tier == orders.best_order(quote, needs.first)?.tier
+      orders.best_order(quote, need)?.rate() == orders.best_order(quote, needs.first)?.rate()
     }
   }
 }
@@ -223,5 +231,5 @@ proof fn shaded_row_has_one_order(quotes: [Quote], row: Row, need: Quantity) {
   claim orders.best_order(quotes[row.supplier], need)
     == orders.best_order(quotes[row.supplier], row.needs.first)
 
-  overbuying.reaches_for_a_break(quotes, row.supplier, need)
+  overbuying.reaches_for_a_discount(quotes, row.supplier, need)
 }

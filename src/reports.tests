@@ -46,6 +46,7 @@ fn expect_good_advice(quotes: [Quote], first: Int, cells: [Text]) -> Int {
     most_saved = max(most_saved, model.saved_cents(quotes, need) else panic("it can be filled"))
   }
 
+  expect Set.of(bought.map(purchase => model.fee_cents(quote, purchase.quantity))).size == 1
   expect bought.first() == Purchase { quantity: whole(ends(sizes).0), cents: cents(ends(total).0) }
   expect bought.last() == Purchase { quantity: whole(ends(sizes).1), cents: cents(ends(total).1) }
   expect cells.size == if most_saved > 0 { 6 } else { 5 }
@@ -79,7 +80,7 @@ test "the comparison has each supplier's best order, with ties as listed" (marke
       expect supplier == quote.supplier and whole(spare) == best.quantity - need
       expect Purchase { quantity: whole(order), cents: cents(total) } == best
       expect price_for(quote, best.quantity) == millionths(each_part)
-      expect cents(shipping) == quote.shipping.units
+      expect cents(shipping) == model.fee_cents(quote, best.quantity)
     }
 
     short = quotes.filter(quote => model.cheapest(quote, need) is none)

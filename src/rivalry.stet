@@ -1,5 +1,5 @@
 // Compares two suppliers over many needs at once, so that a wide range is traced in a few steps.
-import ./orders { Order, OrderSize, best_order }
+import ./orders { Order, OrderSize, Rate, best_order, shipping_on }
 import ./quotes { Quantity, Quote }
 
 pub spec fn is_no_dearer(leader: Quote, rival: Quote, need: Quantity) -> Bool {
@@ -44,11 +44,14 @@ fn matches_every_order(
 
   if first < max(leader.breaks[order.tier].quantity, leader.minimum) { return false }
 
+  // A fee only drops as an order grows. So this is the leader's highest, and the rival's lowest.
+  own_rate = Rate { tier: order.tier, shipping: shipping_on(leader, order.tier, first) }
   for tier, offered in rival.breaks {
     if offered.quantity > last { continue }
     if rival.breaks.get(tier + 1) is some(next) and next.quantity <= first { continue }
-    if not undercuts(leader, order.tier, rival, tier, first) { return false }
-    if not undercuts(leader, order.tier, rival, tier, last) { return false }
+    rate = Rate { tier, shipping: shipping_on(rival, tier, last) }
+    if not undercuts(leader, own_rate, rival, rate, first) { return false }
+    if not undercuts(leader, own_rate, rival, rate, last) { return false }
   }
 
   prove every tier: Int, quantity: Quantity {
@@ -57,50 +60,55 @@ fn matches_every_order(
         and own.cost.units <= orders.invoice(rival, tier, quantity)
     }
   } by {
-    undercuts_between(leader, order.tier, rival, tier, first, quantity, last)
-    undercut_is_an_order(leader, order, rival, tier, quantity)
+    rate = Rate { tier, shipping: shipping_on(rival, tier, last) }
+    undercuts_between(leader, own_rate, rival, rate, first, quantity, last)
+    undercut_is_an_order(leader, order, own_rate, rival, rate, quantity)
   }
 
   true
 }
 
 // Compares costs before rounding, allowing for the most that the leader's packs can add.
-fn undercuts(leader: Quote, own_tier: Size, rival: Quote, tier: Size, quantity: Quantity) -> Bool {
+fn undercuts(leader: Quote, own_rate: Rate, rival: Quote, rate: Rate, quantity: Quantity) -> Bool {
   spare = leader.pack - leader.pack.gcd(rival.pack)
-  unrounded(leader, own_tier, quantity + spare) <= unrounded(rival, tier, quantity)
+  unrounded(leader, own_rate, quantity + spare) <= unrounded(rival, rate, quantity)
 }
 
-fn unrounded(quote: Quote, tier: Size, quantity: OrderSize) -> i128 {
-  quantity * quote.breaks[tier].price.units + quote.shipping.units * orders.price_units_per_cent
+fn unrounded(quote: Quote, rate: Rate, quantity: OrderSize) -> i128 {
+  quantity * quote.breaks[rate.tier].price.units + rate.shipping.units * orders.price_units_per_cent
 }
 
 proof fn undercuts_between(
   leader: Quote,
-  own_tier: Size,
+  own_rate: Rate,
   rival: Quote,
-  tier: Size,
+  rate: Rate,
   first: Quantity,
   quantity: Quantity,
   last: Quantity,
 ) {
-  require own_tier < leader.breaks.size, tier < rival.breaks.size, first <= quantity <= last
-  require undercuts(leader, own_tier, rival, tier, first),
-    undercuts(leader, own_tier, rival, tier, last)
-  claim undercuts(leader, own_tier, rival, tier, quantity)
+  require own_rate.tier < leader.breaks.size, rate.tier < rival.breaks.size
+  require first <= quantity <= last
+  require undercuts(leader, own_rate, rival, rate, first),
+    undercuts(leader, own_rate, rival, rate, last)
+  claim undercuts(leader, own_rate, rival, rate, quantity)
 }
 
 proof fn undercut_is_an_order(
   leader: Quote,
   order: Order,
+  own_rate: Rate,
   rival: Quote,
-  tier: Size,
+  rate: Rate,
   quantity: Quantity,
 ) {
-  require orders.is_sound(order, leader, quantity), orders.sells(rival, tier, quantity)
+  require orders.is_sound(order, leader, quantity), orders.sells(rival, rate.tier, quantity)
   require quantity >= leader.breaks[order.tier].quantity, quantity >= leader.minimum
-  require undercuts(leader, order.tier, rival, tier, quantity)
+  require own_rate.tier == order.tier, undercuts(leader, own_rate, rival, rate, quantity)
+  require own_rate.shipping.units >= orders.shipping_cents(leader, order.tier, quantity)
+  require rate.shipping.units <= orders.shipping_cents(rival, rate.tier, quantity)
   claim best_order(leader, quantity) is some(own)
-    and own.cost.units <= orders.invoice(rival, tier, quantity)
+    and own.cost.units <= orders.invoice(rival, rate.tier, quantity)
 
   matching = quantity.round_up(leader.pack)
   step = leader.pack.gcd(rival.pack)

@@ -27,6 +27,7 @@ fn Bazaar.quote(self, supplier: Str, shop: Shop, terms: Terms) -> Quote {
     minimum: terms.minimum.map(minimum => minimum.ceil_div(3)),
     pack: terms.pack.map(pack => pack.ceil_div(2)),
     stock: terms.stock.map(stock => stock / 3),
+    free_from: none,
   }
 
   for edit step in small.later { step = step.map(((gap, price)) => (gap.ceil_div(4), price)) }
