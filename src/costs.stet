@@ -2,6 +2,7 @@
 import ./budgets { Budget }
 import ./orders { OrderSize, cost_of_parts, line_cents, price_units_per_cent }
 import ./quotes { Quote, Seller, UnitPrice }
+import ./tally { Tally }
 import ./window
 
 // A table has an item for each need, which is why splits have a lower limit than single orders.
@@ -25,36 +26,61 @@ pub fn with_no_quotes(last: Need) -> Costs {
   List.filled_by(last + 1, need => if need == 0 { some(Cents(0)) } else { none })
 }
 
-// Returns the costs if one line may be added from this quote. Its shipping is left out.
-pub fn with_quote(before: Costs, quote: Quote) -> Costs {
-  claim adds_quote(before, result, quote, quote.breaks.size)
+// Returns the costs if one line may be added from this quote. The line's parts are added to the
+// costs in `before`, or to those in `waived` if it ships free.
+pub fn with_quote(before: Costs, waived: Costs, quote: Quote) -> Costs {
+  require waived.size == before.size
+  claim adds_quote(before, waived, result, quote, quote.breaks.size)
 
   var after: Costs = copy before
   for tier in 0..quote.breaks.size {
-    invariant adds_quote(before, after, quote, tier)
+    invariant adds_quote(before, waived, after, quote, tier)
 
-    if offer_in_tier(quote, tier) is some(offer) { add_offer(edit after, before, offer) }
+    if offer_in_tier(quote, tier, false) is some(offer) { add_offer(edit after, before, offer) }
+    if offer_in_tier(quote, tier, true) is some(offer) { add_offer(edit after, waived, offer) }
   }
 
   after
 }
 
+// The cost of what a line leaves of the need.
+pub spec fn cost_of_rest(
+  before: [Cents?],
+  waived: [Cents?],
+  quote: Quote,
+  tier: Int,
+  quantity: Int,
+  need: Int,
+) -> Cents? {
+  rest = max(need - quantity, 0)
+  if rest >= before.size or rest >= waived.size { return none }
+  if orders.ships_free(quote, tier, quantity) { waived[rest] } else { before[rest] }
+}
+
 // Each cost in `after` is the lowest of doing without the quote, and of any line in its first
 // tiers.
-pub spec fn adds_quote(before: [Cents?], after: [Cents?], quote: Quote, tiers: Int) -> Bool {
+pub spec fn adds_quote(
+  before: [Cents?],
+  waived: [Cents?],
+  after: [Cents?],
+  quote: Quote,
+  tiers: Int,
+) -> Bool {
   after.size == before.size
+    and waived.size == before.size
     and (every need in 0..before.size {
       if before[need] is some(cents) { is_within(after, need, cents) }
     })
     and (every need in 0..before.size, tier in 0..tiers, quantity: Int {
-      if orders.sells(quote, tier, quantity) and before[max(need - quantity, 0)] is some(rest) {
+      if orders.sells(quote, tier, quantity)
+          and cost_of_rest(before, waived, quote, tier, quantity, need) is some(rest) {
         is_within(after, need, rest + line_cents(quote, tier, quantity))
       }
     })
     and every need in 0..before.size {
       after[need] == before[need] or any tier in 0..tiers, quantity: Int {
         orders.sells(quote, tier, quantity)
-          and before[max(need - quantity, 0)] is some(rest)
+          and cost_of_rest(before, waived, quote, tier, quantity, need) is some(rest)
           and after[need] is some(cents)
           and cents == rest + line_cents(quote, tier, quantity)
       }
@@ -73,17 +99,24 @@ spec fn Offer.has(self, quantity: Int) -> Bool {
 
 spec fn Offer.cents(self, quantity: Int) -> Int { (quantity * @price.units + 5_000) / 10_000 }
 
-fn offer_in_tier(quote: Quote, tier: Size) -> Offer? {
+// Returns the tier's lines that ship free, or those that don't.
+fn offer_in_tier(quote: Quote, tier: Size, is_free: Bool) -> Offer? {
   require tier < quote.breaks.size
   claim every quantity: Int {
-    orders.sells(quote, tier, quantity) == (result is some(offer) and offer.has(quantity))
+    (orders.sells(quote, tier, quantity) and orders.ships_free(quote, tier, quantity) == is_free)
+      == (result is some(offer) and offer.has(quantity))
   }
 
   claim if result is some(offer) { offer.price == quote.breaks[tier].price }
 
-  least = try orders.order_in_tier(quote, tier, 1)?.quantity
+  least = try orders.order_in_tier(quote, tier, 1, only_free: is_free)?.quantity
   var most: Int = quote.stock else Int.max_value()
   if quote.breaks.get(tier + 1) is some(next) { most = min(most, next.quantity - 1) }
+  if not is_free and orders.fewest_to_ship_free(quote, tier) is some(fewest) {
+    if least >= fewest { return none }
+    most = min(most, fewest - 1)
+  }
+
   extra_packs = (most - least) / quote.pack
   Offer { least, pack: quote.pack, extra_packs, price: quote.breaks[tier].price }
 }
@@ -242,16 +275,15 @@ pub fn with_seller(unused: Costs, beside: Costs, seller: Seller) -> Costs {
   require unused.size == beside.size
   claim budgets.adds_seller(unused, beside, result, seller)
 
-  var used: Costs = beside
-  for open, quote in seller.quotes {
-    spec before = used
-    used = with_quote(used, quote)
-    proof budgets.one_more_quote(before, used, beside, seller.quotes, open)
+  var tally = Tally.first(beside, seller)
+  for open in 0..seller.quotes.size {
+    invariant tally.is_right(beside, seller, open)
+
+    tally = tally.next(seller, open)
   }
 
   List.filled_by(unused.size, need => {
-    parts = used[need] else return unused[need]
-    total = parts + seller.shipping.units
+    total = tally.owing[need] else return unused[need]
     if unused[need] is some(without) and without <= total { without } else { total }
   })
 }

@@ -437,3 +437,30 @@ test "guide begins a row where the fee is dropped" with scenarios {
     expect run_command("guide - --to 30", input) == CommandResult { stdout: expected }
   })
 }
+
+test "split ships all of a seller's lines free if one of them reaches the amount" with scenarios {
+  expected = """
+    STM32G071 LQFP48: 3,045 needed
+    Supplier         Order   Each  Shipping      Total
+    Mouser cut tape      5  $4.12     $0.00     $20.60
+    Mouser reel      2,400  $2.05     $0.00  $4,920.00
+    LCSC               640  $1.74    $24.00  $1,137.60
+    In all: 3,045 ordered, 0 spare, $6,078.20.
+    Splitting saves $3,761.80 against Mouser reel alone.
+
+    """
+  expect_split(with_free_shipping(), "3045", expected)
+}
+
+test "split doesn't add a seller's lines together to reach the amount" with scenarios {
+  expected = """
+    Washer: 650 needed
+    Supplier  Order   Each  Shipping   Total
+    Loose       250  $0.10     $6.00  $31.00
+    Bags        400  $0.08     $0.00  $32.00
+    In all: 650 ordered, 0 spare, $63.00.
+    No single quote can fill this need.
+
+    """
+  expect_split(northline, "650", expected)
+}

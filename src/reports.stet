@@ -49,7 +49,7 @@ pub fn split_order(sheet: QuoteSheet, best: Split, need: Quantity) -> Text {
   for shipment in best.shipments {
     for i, line in shipment.lines {
       quote = sellers[shipment.seller].quotes[line.quote]
-      shipping: Money = if i == 0 { quote.shipping } else { 0 }
+      shipping: Money = if i == 0 { shipment.shipping } else { 0 }
       ordered += line.quantity
       rows.push([
         quote.supplier,

@@ -98,14 +98,13 @@ test "a split prints the model's lines, their sum and what they save" (bazaar: B
     expected = split_model.suggestion(listed, baskets, limit, need) else continue
     best = split.suggest(listed, limit, need) else panic("the model found a split")
     lines = body(split_order(sheet, best, need))
-    var shipped = Set<Text?>()
     for i, (name, purchase) in expected {
       [supplier, order, each_part, shipping, total] = lines[i] else panic("there are five")
       quote = listed.first_where(found => found.supplier == name) else panic("that's a supplier")
       expect supplier == name
         and Purchase { quantity: whole(order), cents: cents(total) } == purchase
       expect price_for(quote, purchase.quantity) == millionths(each_part)
-      expect cents(shipping) == if shipped.add(quote.seller) { quote.shipping.units } else { 0 }
+      expect cents(shipping) == purchase.cents - model.parts_cents(quote, purchase.quantity)
     }
 
     (parts, sum) = (expected.sum(line => line.1.quantity), expected.sum(line => line.1.cents))

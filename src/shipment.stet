@@ -2,7 +2,8 @@
 import ./budgets { Budget }
 import ./costs { Cents, Costs, Need, is_within }
 import ./orders { Order, line_cents }
-import ./quotes { Money, Quote, Seller }
+import ./quotes { Fee, Money, Quote, Seller }
+import ./tally { Tally }
 
 // `quote` is a position among the seller's quotes, and `cost` leaves out the shipping.
 pub data Line { quote: Size, tier: Size, quantity: Int, cost: Money }
@@ -33,6 +34,28 @@ pub spec fn are_priced(quotes: [Quote], lines: [Line]) -> Bool {
   every line in lines { line.cost.units == charge_for(quotes, line) }
 }
 
+// The fee is dropped if any one line reaches the amount by itself.
+pub spec fn fee_for(quotes: [Quote], lines: [Line], fee: Int) -> Int {
+  if lines.any(line => ships_free(quotes, line)) { 0 } else { fee }
+}
+
+spec fn ships_free(quotes: [Quote], line: Line) -> Bool {
+  quotes.get(line.quote) is some(quote) and orders.ships_free(quote, line.tier, line.quantity)
+}
+
+// What the seller charges in all: each line, rounded by itself, and any shipping once.
+pub spec fn invoice(seller: Seller, lines: [Line]) -> Int {
+  charges(seller.quotes, lines) + fee_for(seller.quotes, lines, seller.shipping.units)
+}
+
+pub fn shipping(seller: Seller, lines: [Line]) -> Fee {
+  proved require are_accepted(seller.quotes, lines) and are_priced(seller.quotes, lines)
+  claim result.units == fee_for(seller.quotes, lines, seller.shipping.units)
+
+  is_free = lines.any(line => orders.is_enough_to_ship_free(seller.quotes[line.quote], line.cost))
+  if is_free { 0 } else { seller.shipping }
+}
+
 pub fn line_of(quote: Size, order: Order) -> Line {
   Line { quote, tier: order.tier, quantity: order.quantity, cost: order.cost - order.shipping }
 }
@@ -40,39 +63,49 @@ pub fn line_of(quote: Size, order: Order) -> Line {
 // Returns the lines that make the need cheapest, where `others` has the cost of what they leave.
 // Of those that tie, they take the fewest parts from the last quote, then the one before, and so
 // on.
-pub fn cheapest_lines(others: Costs, quotes: [Quote], need: Need) -> List<Line> {
+pub fn cheapest_lines(others: Costs, seller: Seller, need: Need) -> List<Line> {
   require need < others.size
-  claim are_accepted(quotes, result) and are_priced(quotes, result) and parts_in(result) >= 0
+  claim are_accepted(seller.quotes, result)
+    and are_priced(seller.quotes, result)
+    and parts_in(result) >= 0
   claim every budget: Budget {
-    if budgets.buys_lines(others, quotes, quotes.size, need, budget.cents) {
-      is_within(others, max(need - parts_in(result), 0), budget.cents - charges(quotes, result))
+    if budgets.buys_lines(
+      others, seller.quotes, seller.quotes.size, need, budget.cents, seller.shipping.units,
+    ) {
+      is_within(others, max(need - parts_in(result), 0), budget.cents - invoice(seller, result))
     }
   }
 
-  var tables: List<Costs> = [others]
-  for i, quote in quotes {
-    invariant tables.size == i + 1 and tables[0] == others
-    invariant every open in 0..i + 1 { budgets.prices_lines(tables[open], others, quotes, open) }
-    invariant every open in 0..i {
-      costs.adds_quote(tables[open], tables[open + 1], quotes[open], quotes[open].breaks.size)
-    }
+  quotes = seller.quotes
+  var tallies: List<Tally> = [Tally.first(others, seller)]
+  for i in 0..quotes.size {
+    invariant tallies.size == i + 1
+    invariant every open in 0..i + 1 { tallies[open].is_right(others, seller, open) }
 
-    tables.push(costs.with_quote(tables[i], quote))
-    proof budgets.one_more_quote(tables[i], tables[i + 1], others, quotes, i)
+    tallies.push(tallies[i].next(seller, i))
   }
 
-  var lines = List<Line>(), rest: Size = need
+  var lines = List<Line>(), rest: Size = need, is_waived = false
   for quote in reverse 0..quotes.size {
     invariant are_accepted(quotes, lines) and are_priced(quotes, lines) and parts_in(lines) >= 0
     invariant every line in lines { line.quote >= quote }
     invariant rest == max(need - parts_in(lines), 0)
-    invariant if tables[quotes.size][need] is some(whole) {
-      is_within(tables[quote], rest, whole - charges(quotes, lines))
+    invariant is_waived == lines.any(line => ships_free(quotes, line))
+    invariant if is_waived {
+      quote < quotes.size and seller.free_shipping_from is not none
     }
 
-    total = tables[quote + 1][rest] else panic("these quotes were chosen for covering the need")
-    if tables[quote][rest] == total { continue }
-    line = line_of(quote, smallest_order(tables[quote], quotes[quote], rest, total))
+    invariant if tallies[quotes.size].owing[need] is some(whole) {
+      is_within(tallies[quote].table(is_waived), rest, whole - charges(quotes, lines))
+    }
+
+    total = tallies[quote + 1].table(is_waived)[rest]
+      else panic("these quotes were chosen for covering the need")
+    earlier = tallies[quote].table(is_waived)
+    if earlier[rest] == total { continue }
+    order = smallest_order(earlier, tallies[quote].table(true), quotes[quote], rest, total)
+    line = line_of(quote, order)
+    if orders.is_enough_to_ship_free(quotes[quote], line.cost) { is_waived = true }
     lines.insert(0, line)
     rest = max(rest - line.quantity, 0)
   }
@@ -80,34 +113,43 @@ pub fn cheapest_lines(others: Costs, quotes: [Quote], need: Need) -> List<Line> 
   lines
 }
 
-// Returns the smallest order that brings the need's cost down to `total`, before shipping.
-fn smallest_order(others: Costs, quote: Quote, need: Need, total: Cents) -> Order {
-  require need < others.size
-  proved require any tier: Int, quantity: Int {
-    orders.sells(quote, tier, quantity)
-      and is_within(others, max(need - quantity, 0), total - line_cents(quote, tier, quantity))
-  }
-
+// Returns the smallest line that brings the need's cost down to `total`. What it leaves has the
+// cost in `others`, or in `waived` if it ships free. Dropping the fee can make a line worth
+// ordering for a need of 0.
+fn smallest_order(others: Costs, waived: Costs, quote: Quote, need: Size, total: Cents) -> Order {
+  require need < others.size, waived.size == others.size
   claim orders.is_sound(result, quote, 1)
-  claim is_within(
-    others,
-    max(need - result.quantity, 0),
-    total - line_cents(quote, result.tier, result.quantity),
-  )
+    and meets_total(others, waived, quote, need, total, result)
 
   for wanted in 1..need {
-    invariant every tier: Int, quantity: Int {
-      if quantity < wanted and orders.sells(quote, tier, quantity) {
-        not is_within(others, need - quantity, total - line_cents(quote, tier, quantity))
-      }
-    }
-
     order = orders.just_enough(quote, wanted) else break
-    rest = others[max(need - order.quantity, 0)] else continue
-    if order.cost.units - order.shipping.units <= total - rest { return order }
+    if meets_total(others, waived, quote, need, total, order) { return order }
   }
 
-  orders.best_order(quote, need) else panic("some line has that total")
+  // Any larger line covers the need by itself. At each price, only the smallest can be cheapest, or
+  // else the smallest that ships free.
+  for tier in 0..quote.breaks.size {
+    for only_free in [false, true] {
+      order = orders.order_in_tier(quote, tier, max(need, 1), only_free) else continue
+      if meets_total(others, waived, quote, need, total, order) { return order }
+    }
+  }
+
+  panic("some line has that total")
+}
+
+fn meets_total(
+  others: Costs,
+  waived: Costs,
+  quote: Quote,
+  need: Size,
+  total: Cents,
+  order: Order,
+) -> Bool {
+  parts = order.cost - order.shipping
+  left = max(need - order.quantity, 0)
+  rest = if orders.is_enough_to_ship_free(quote, parts) { waived[left] } else { others[left] }
+  rest is some(cents) and parts.units <= total - cents
 }
 
 // Any lines that the quotes accept are among those that `budgets.buys` tries.
@@ -119,6 +161,7 @@ pub proof fn lines_are_tried(
   lines: [Line],
   need: Int,
   budget: Int,
+  fee: Int,
 ) {
   require count < sellers.size, open <= sellers[count].quotes.size, need >= 0
   require are_accepted(sellers[count].quotes, lines), every line in lines { line.quote < open }
@@ -126,20 +169,29 @@ pub proof fn lines_are_tried(
     sellers,
     count,
     limit,
-    0,
     max(need - parts_in(lines), 0),
-    budget - charges(sellers[count].quotes, lines),
+    budget - charges(sellers[count].quotes, lines) - fee_for(sellers[count].quotes, lines, fee),
   )
   decreases open
-  claim budgets.buys(sellers, count, limit, open, need, budget)
+  claim budgets.buys_with(sellers, count, limit, open, need, budget, fee)
 
   if open > 0 {
     if lines.last() is some(line) and line.quote == open - 1 {
       earlier = lines[..lines.size - 1]
       left = budget - charge_for(sellers[count].quotes, line)
-      lines_are_tried(sellers, count, limit, open - 1, earlier, max(need - line.quantity, 0), left)
+      owed = budgets.fee_after(sellers[count].quotes[line.quote], line.tier, line.quantity, fee)
+      lines_are_tried(
+        sellers,
+        count,
+        limit,
+        open - 1,
+        earlier,
+        max(need - line.quantity, 0),
+        left,
+        owed,
+      )
     } else {
-      lines_are_tried(sellers, count, limit, open - 1, lines, need, budget)
+      lines_are_tried(sellers, count, limit, open - 1, lines, need, budget, fee)
     }
   }
 }

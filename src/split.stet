@@ -2,12 +2,12 @@
 import ./budgets { Budget }
 import ./costs { Need }
 import ./orders { Order }
-import ./quotes { Money, Quote, Seller }
+import ./quotes { Fee, Money, Quote, Seller }
 import ./shipment { Line }
 import ./totals { SellerLimit, Stage }
 
-// `seller` is a position in `quotes.sellers`.
-pub data Shipment { seller: Size, lines: List<Line> }
+// `seller` is a position in `quotes.sellers`, and `shipping` is the fee that it really charges.
+pub data Shipment { seller: Size, lines: List<Line>, shipping: Fee }
 
 pub data Split { shipments: List<Shipment>, total: Money }
 
@@ -29,14 +29,19 @@ pub spec fn parts_in(shipments: [Shipment]) -> Int {
   shipments.sum(sent => shipment.parts_in(sent.lines))
 }
 
-// A seller's invoice has each line, rounded by itself, and the shipping once.
 spec fn invoice(sellers: [Seller], sent: Shipment) -> Int {
   seller = sellers.get(sent.seller) else return 0
-  shipment.charges(seller.quotes, sent.lines) + seller.shipping.units
+  shipment.invoice(seller, sent.lines)
 }
 
 pub spec fn invoices(sellers: [Seller], shipments: [Shipment]) -> Int {
   shipments.sum(sent => invoice(sellers, sent))
+}
+
+// The lines' costs and the shipping are what the invoice will say.
+spec fn is_priced(seller: Seller, sent: Shipment) -> Bool {
+  shipment.are_priced(seller.quotes, sent.lines)
+    and sent.shipping.units == shipment.fee_for(seller.quotes, sent.lines, seller.shipping.units)
 }
 
 // The split is allowed and covers the need, and each of its amounts is what the invoices will say.
@@ -44,9 +49,7 @@ pub spec fn is_sound(split: Split, sellers: [Seller], limit: Int, need: Int) -> 
   is_allowed(sellers, limit, split.shipments)
     and parts_in(split.shipments) >= need
     and split.total.units == invoices(sellers, split.shipments)
-    and every sent in split.shipments {
-      shipment.are_priced(sellers[sent.seller].quotes, sent.lines)
-    }
+    and every sent in split.shipments { is_priced(sellers[sent.seller], sent) }
 }
 
 // Returns the cheapest split, or none if there isn't the stock. A single order wins a tie.
@@ -64,7 +67,6 @@ pub fn suggest(listed: [Quote], limit: SellerLimit, need: Need) -> Split? {
       quotes.sellers(listed),
       quotes.sellers(listed).size,
       limit,
-      0,
       need,
       budget.cents,
     )
@@ -132,7 +134,7 @@ pub proof fn chart_has_the_same_totals(
       and totals.lowest(quotes.sellers(listed), limit, last) returns lowest {
     sellers = quotes.sellers(listed)
     if lowest[need] is some(cents) {
-      prove budgets.buys(sellers, sellers.size, limit, 0, need, Budget { cents }.cents)
+      prove budgets.buys(sellers, sellers.size, limit, need, Budget { cents }.cents)
     }
 
     if answer is some(split) {
@@ -140,7 +142,6 @@ pub proof fn chart_has_the_same_totals(
         sellers,
         sellers.size,
         limit,
-        0,
         need,
         Budget { cents: split.total.units }.cents,
       )
@@ -156,7 +157,8 @@ fn alone(sellers: [Seller], quote: Quote, need: Need) -> Split? {
   order = try orders.best_order(quote, need)
   for position, seller in sellers {
     line = shipment.line_of(seller.quotes.find(quote) else continue, order)
-    return Split { shipments: [Shipment { seller: position, lines: [line] }], total: order.cost }
+    sent = Shipment { seller: position, lines: [line], shipping: order.shipping }
+    return Split { shipments: [sent], total: order.cost }
   }
 
   panic("every quote has a seller")
@@ -177,7 +179,7 @@ fn cheapest(sellers: [Seller], limit: SellerLimit, need: Need) -> Split? {
 
   claim every budget: Budget {
     (result is some(split) and split.total.units <= budget.cents)
-      == budgets.buys(sellers, sellers.size, limit, 0, need, budget.cents)
+      == budgets.buys(sellers, sellers.size, limit, need, budget.cents)
   }
 
   var kept = List<Stage>()
@@ -187,21 +189,21 @@ fn cheapest(sellers: [Seller], limit: SellerLimit, need: Need) -> Split? {
   for seller in reverse 0..sellers.size {
     invariant is_allowed(sellers, limit, shipments) and allowed == limit - shipments.size
     invariant every sent in shipments {
-      sent.seller >= seller and shipment.are_priced(sellers[sent.seller].quotes, sent.lines)
+      sent.seller >= seller and is_priced(sellers[sent.seller], sent)
     }
 
     invariant rest == max(need - parts_in(shipments), 0) and rest <= need
     invariant owed >= 0 and invoices(sellers, shipments) + owed <= total
-    invariant budgets.buys(sellers, seller, allowed, 0, rest, owed)
+    invariant budgets.buys(sellers, seller, allowed, rest, owed)
 
     if rest == 0 { break }
     earlier = totals.recall(edit kept, sellers, limit, need, seller)
     if earlier.within(allowed)[rest] is some(without) and without <= owed { continue }
 
     // The earlier sellers can't meet the budget, so this one's lines and shipping must.
-    prove not budgets.buys(sellers, seller, allowed, 0, rest, Budget { cents: owed }.cents)
+    prove not budgets.buys(sellers, seller, allowed, rest, Budget { cents: owed }.cents)
     allowed -= 1
-    spec left = Budget { cents: owed - sellers[seller].shipping.units }
+    spec fee = sellers[seller].shipping.units
     proof budgets.stands_in(
       earlier.table(allowed),
       sellers,
@@ -209,7 +211,8 @@ fn cheapest(sellers: [Seller], limit: SellerLimit, need: Need) -> Split? {
       allowed,
       sellers[seller].quotes.size,
       rest,
-      left,
+      Budget { cents: owed },
+      fee,
     )
     proof budgets.more_buys_as_much(
       sellers,
@@ -217,18 +220,23 @@ fn cheapest(sellers: [Seller], limit: SellerLimit, need: Need) -> Split? {
       allowed,
       0,
       rest,
-      left.cents,
+      owed - fee,
+      0,
       allowed + 1,
       owed,
     )
-    lines = shipment.cheapest_lines(earlier.within(allowed), sellers[seller].quotes, rest)
+    lines = shipment.cheapest_lines(earlier.within(allowed), sellers[seller], rest)
 
     // With no lines, the earlier sellers would have met it after all. So no fee is paid for
     // nothing.
     prove lines.size > 0
     rest = max(rest - lines.sum(line => line.quantity), 0)
     owed = earlier.within(allowed)[rest] else panic("the lines leave a need that can be filled")
-    shipments.insert(0, Shipment { seller, lines })
+    shipments.insert(0, Shipment {
+      seller,
+      lines,
+      shipping: shipment.shipping(sellers[seller], lines),
+    })
   }
 
   // The split costs no more than the lowest total, and it can't cost less.
@@ -252,7 +260,7 @@ proof fn split_is_tried(
   require is_allowed(sellers, limit, shipments), need == 0 or 0 <= need <= parts_in(shipments)
   require invoices(sellers, shipments) <= budget.cents
   decreases count
-  claim budgets.buys(sellers, count, limit, 0, need, budget.cents)
+  claim budgets.buys(sellers, count, limit, need, budget.cents)
 
   if count > 0 {
     if shipments.last() is some(sent) and sent.seller == count - 1 {
@@ -267,7 +275,8 @@ proof fn split_is_tried(
         seller.quotes.size,
         sent.lines,
         need,
-        budget.cents - seller.shipping.units,
+        budget.cents,
+        seller.shipping.units,
       )
     } else {
       split_is_tried(sellers, count - 1, limit, shipments, need, budget)
@@ -284,12 +293,12 @@ proof fn single_order_is_a_split(
   need: Need,
 ) {
   require orders.is_sound(order, quote, need), any seller in sellers { seller.quotes.has(quote) }
-  claim budgets.buys(sellers, sellers.size, limit, 0, need, order.cost.units)
+  claim budgets.buys(sellers, sellers.size, limit, need, order.cost.units)
 
   if sellers.find_where(seller => seller.quotes.has(quote)) is some(position)
       and sellers[position].quotes.find(quote) is some(at) {
     line = Line { quote: at, tier: order.tier, quantity: order.quantity, cost: 0 }
-    single: List<Shipment> = [Shipment { seller: position, lines: [line] }]
+    single: List<Shipment> = [Shipment { seller: position, lines: [line], shipping: 0 }]
     split_is_tried(sellers, sellers.size, limit, single, need, Budget { cents: order.cost.units })
   }
 }

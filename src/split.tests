@@ -41,6 +41,45 @@ test "a line buys extra to reach a discount, by its own quantity" {
     == [("Ash", 5), ("Tiered", 8)]
 }
 
+test "a line buys extra to ship the seller's other lines free" {
+  bags = Quote { ..limited("Bags", 4), seller: "Ash", shipping: 5, free_shipping_from: 10 }
+  loose = Quote { ..bags, supplier: "Loose", stock: 10 }
+  expect ordered([bags, loose], 1, 11) == [("Bags", 1), ("Loose", 10)]
+
+  reel = Quote {
+    ..bags,
+    supplier: "Reel",
+    breaks: plain_quote("Reel", [(50, 0.1)]).breaks,
+    stock: 50,
+  }
+
+  expect ordered([reel, loose], 1, 55) == [("Reel", 50), ("Loose", 5)]
+  expect ordered([reel, loose], 1, 56) == [("Reel", 50), ("Loose", 10)]
+}
+
+test "a line that isn't needed is ordered if it costs less than the fee that it drops" {
+  terms = Quote { ..limited("Loose", 3), seller: "Ash", shipping: 5, free_shipping_from: 3 }
+  reel = Quote {
+    ..terms,
+    supplier: "Reel",
+    breaks: plain_quote("Reel", [(50, 0.01)]).breaks,
+    stock: 50,
+  }
+
+  expect ordered([terms, reel], 1, 50) == [("Loose", 3), ("Reel", 50)]
+  expect ordered([reel, terms], 1, 50) == [("Reel", 50), ("Loose", 3)]
+}
+
+test "a line goes past the largest need, if that's the cheapest way to ship free" {
+  loose = Quote {
+    ..plain_quote("Loose", [(1, 0.000001)]),
+    shipping: 9_000,
+    free_shipping_from: 5_000,
+  }
+
+  expect ordered([loose, limited("Ash", 3)], 2, 10) == [("Loose", 4_999_995_000)]
+}
+
 test "the suggested split matches trying every split, ties and all" (bazaar: Bazaar) {
   listed = bazaar.quotes()
   baskets = split_model.baskets(listed)

@@ -5,10 +5,16 @@ import ./quotes { Money, Quote }
 
 type Shop = Int where 0 <= it <= 3
 type FewCents = Int where 0 <= it <= 4
+type LowAmount = Int where 0 <= it <= 15
 type LowStock = Int where 0 <= it <= 9
 
 // Trying every split is only quick if the stock is low, so just the first quote may have more.
-pub data Bazaar { first: (Shop, Terms), others: [(Shop, Terms, LowStock)?; 4], fees: [FewCents; 4] }
+pub data Bazaar {
+  first: (Shop, Terms),
+  others: [(Shop, Terms, LowStock)?; 4],
+  fees: [FewCents; 4],
+  free_from: [LowAmount?; 4],
+}
 
 pub fn Bazaar.quotes(self) -> List<Quote> {
   var quotes: List<Quote> = [@quote("Q0", @first.0, @first.1)]
@@ -27,7 +33,7 @@ fn Bazaar.quote(self, supplier: Str, shop: Shop, terms: Terms) -> Quote {
     minimum: terms.minimum.map(minimum => minimum.ceil_div(3)),
     pack: terms.pack.map(pack => pack.ceil_div(2)),
     stock: terms.stock.map(stock => stock / 3),
-    free_from: none,
+    free_from: @free_from[shop].map(cents => cents),
   }
 
   for edit step in small.later { step = step.map(((gap, price)) => (gap.ceil_div(4), price)) }
@@ -36,38 +42,52 @@ fn Bazaar.quote(self, supplier: Str, shop: Shop, terms: Terms) -> Quote {
 
 pub const max_need = 30
 
-// The last break is at 19 or less, and a pack is 6 or less, so no line needs to be larger.
-const max_line = max_need + 6
+// The last break is at 19 or less, and a pack is 6 or less, so no line needs to be larger but to
+// ship free. Up to 16 more parts and another pack may cost less than the fee.
+const max_line = max_need + 6 + 16 + 6
 
 pub fn in_print_order(quotes: [Quote]) -> List<Quote> {
   quotes.sorted_by(quote => quotes.find_where(other => other.seller == quote.seller) else 0)
 }
 
 // `lines` has an item for each quote in print order. An unused quote's is 0 parts for 0 cents.
+// A seller's fee is in its first line.
 pub data Basket { lines: List<Purchase>, parts: Int, cents: Int, sellers: Size }
+
+// Adds a line from the next quote.
+fn Basket.with_line(self, printed: [Quote], quantity: Int) -> Basket {
+  quote = printed[@lines.size]
+  var lines = @lines + [Purchase { quantity, cents: model.parts_cents(quote, quantity) }]
+  sent = List
+    .filled_by(lines.size, i => i)
+    .filter(i => printed[i].seller == quote.seller and lines[i].quantity > 0)
+
+  // The seller charges nothing if any one of its lines would ship free by itself.
+  is_free = sent.any(i => model.fee_cents(printed[i], lines[i].quantity) == 0)
+  lines[sent[0]].cents = model.parts_cents(printed[sent[0]], lines[sent[0]].quantity)
+    + if is_free { 0 } else { quote.shipping.units }
+  cents = lines.sum(line => line.cents)
+  Basket {
+    lines,
+    parts: @parts + quantity,
+    cents,
+    sellers: @sellers + if sent.size == 1 { 1 } else { 0 },
+  }
+}
 
 // Returns every split, with those that win a tie first.
 pub fn baskets(quotes: [Quote]) -> List<Basket> {
   printed = in_print_order(quotes)
   var found: List<Basket> = [Basket { lines: [], parts: 0, cents: 0, sellers: 0 }]
-  for i, quote in printed {
+  for quote in printed {
     var longer = List<Basket>()
     choices = model.purchases(quote, 1).filter(purchase => purchase.quantity <= max_line)
-    for choice in [Purchase { quantity: 0, cents: 0 }] + choices {
-      for basket in found {
-        has_shipped = any j in 0..i {
-          printed[j].seller == quote.seller and basket.lines[j].quantity > 0
-        }
+    for basket in found {
+      longer.push(Basket { ..basket, lines: basket.lines + [Purchase { quantity: 0, cents: 0 }] })
+    }
 
-        is_used = choice.quantity > 0
-        cents = choice.cents - if is_used and has_shipped { quote.shipping.units } else { 0 }
-        longer.push(Basket {
-          lines: basket.lines + [Purchase { quantity: choice.quantity, cents }],
-          parts: basket.parts + choice.quantity,
-          cents: basket.cents + cents,
-          sellers: basket.sellers + if is_used and not has_shipped { 1 } else { 0 },
-        })
-      }
+    for choice in choices {
+      for basket in found { longer.push(basket.with_line(printed, choice.quantity)) }
     }
 
     found = longer

@@ -1,0 +1,51 @@
+// The lowest costs with lines from one seller, which are built up through its quotes.
+import ./budgets
+import ./costs { Cents, Costs }
+import ./quotes { Seller }
+
+// `owing` has the seller's fee in each cost, unless one of these lines ships free. `waived` has the
+// costs if a line from a later quote ships free, and is none if there can be no such line.
+pub data Tally { owing: Costs, waived: Costs? }
+
+// It has the lowest costs of lines from the first `open` quotes, with the rest from `others`.
+pub spec fn Tally.is_right(self, others: [Cents?], seller: Seller, open: Int) -> Bool {
+  budgets.prices_lines(@owing, others, seller.quotes, open, seller.shipping.units)
+    and if @waived is some(waived) {
+      budgets.prices_lines(waived, others, seller.quotes, open, 0)
+    } else {
+      seller.free_shipping_from is none or open == seller.quotes.size
+    }
+}
+
+pub fn Tally.first(others: Costs, seller: Seller) -> Tally {
+  claim result.is_right(others, seller, 0)
+
+  Tally {
+    owing: List.filled_by(
+      others.size,
+      need => some(Cents((try others[need]) + seller.shipping.units)),
+    ),
+    waived: if seller.free_shipping_from is none { none } else { others },
+  }
+}
+
+pub fn Tally.table(self, is_waived: Bool) -> read Costs {
+  if is_waived and @waived is some(waived) { return waived }
+  @owing
+}
+
+// Takes in the quote at `open`.
+pub fn Tally.next(self, seller: Seller, open: Size) -> Tally {
+  require open < seller.quotes.size
+  claim every others: List<Cents?> {
+    if @is_right(others, seller, open) { result.is_right(others, seller, open + 1) }
+  }
+
+  quote = seller.quotes[open]
+  owing = costs.with_quote(@owing, @table(true), quote)
+  if @waived is some(waived) and open + 1 < seller.quotes.size {
+    return Tally { owing, waived: costs.with_quote(waived, waived, quote) }
+  }
+
+  Tally { owing, waived: none }
+}
