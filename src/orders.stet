@@ -102,8 +102,14 @@ pub fn fewest_to_ship_free(quote: Quote, tier: Size) -> OrderSize? {
 }
 
 // Returns the smallest order that covers the need at one break's price. With `only_free`, it's the
-// smallest of those that ship free.
-pub fn order_in_tier(quote: Quote, tier: Size, need: Quantity, only_free: Bool = false) -> Order? {
+// smallest of those that ship free. It's inline because tracing a range spends most of its time
+// here.
+pub inline fn order_in_tier(
+  quote: Quote,
+  tier: Size,
+  need: Quantity,
+  only_free: Bool = false,
+) -> Order? {
   require tier < quote.breaks.size
   claim if result is some(order) { is_sound(order, quote, need) and order.tier == tier }
   claim if only_free and result is some(order) { ships_free(quote, tier, order.quantity) }
@@ -142,7 +148,7 @@ fn best_in_tier(quote: Quote, tier: Size, need: Quantity) -> Order? {
   }
 
   smallest = try order_in_tier(quote, tier, need)
-  if smallest.shipping == 0 { return smallest }
+  if quote.free_shipping_from is none or smallest.shipping == 0 { return smallest }
   free = order_in_tier(quote, tier, need, only_free: true) else return smallest
   if free.cost < smallest.cost { free } else { smallest }
 }
