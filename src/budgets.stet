@@ -52,26 +52,6 @@ pub spec fn prices_lines(
   }
 }
 
-pub proof fn one_more_quote(
-  before: [Cents?],
-  waived: [Cents?],
-  after: [Cents?],
-  others: [Cents?],
-  quotes: [Quote],
-  open: Size,
-  fee: Int,
-) {
-  require open < quotes.size, prices_lines(before, others, quotes, open, fee)
-  require quotes[open].free_shipping_from is none or prices_lines(waived, others, quotes, open, 0)
-  require costs.adds_quote(before, waived, after, quotes[open], quotes[open].breaks.size)
-  claim prices_lines(after, others, quotes, open + 1, fee)
-
-  prove every need in 0..after.size, budget: Budget {
-    is_within(after, need, budget.cents)
-      == buys_lines(others, quotes, open + 1, need, budget.cents, fee)
-  }
-}
-
 // The budget covers the need with at most `limit` of the first `count` sellers.
 pub spec fn buys(sellers: [Seller], count: Int, limit: Int, need: Int, budget: Int) -> Bool {
   buys_with(sellers, count, limit, 0, need, budget, 0)

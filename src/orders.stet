@@ -163,6 +163,16 @@ pub fn best_order(quote: Quote, need: Quantity) -> Order? {
     }
   }
 
+  // Shipping is dropped exactly when the parts that I'm charged for come to the amount or more.
+  claim if result is some(order) {
+    if quote.free_shipping_from is some(amount)
+        and order.cost.units - order.shipping.units >= amount.units {
+      order.shipping == 0
+    } else {
+      order.shipping == quote.shipping
+    }
+  }
+
   claim if result is some(order) { best_in_tier(quote, order.tier, need) == order }
   claim every tier: Int, quantity: Int {
     if result is some(order)
@@ -203,6 +213,25 @@ pub proof fn supplier_cost_never_falls(quote: Quote, less: Quantity, more: Quant
   claim if best_order(quote, more) is some(larger) {
     best_order(quote, less) is some(smaller) and smaller.cost <= larger.cost
   }
+}
+
+// An offer of free shipping never costs me more, or changes which needs can be filled. I only order
+// something else for it if that saves me money, or if it's a smaller order for the same money.
+pub proof fn free_shipping_never_hurts(quote: Quote, need: Quantity) {
+  spec without = best_order(Quote { ..quote, free_shipping_from: none }, need)
+  claim (best_order(quote, need) is none) == (without is none)
+  claim if best_order(quote, need) is some(order) and without is some(plain) {
+    order.cost < plain.cost or (order.cost == plain.cost and order.quantity <= plain.quantity)
+  }
+
+  // Each one's best order is an order that the other accepts.
+  charged = Quote { ..quote, free_shipping_from: none }
+  if best_order(charged, need) is some(plain) {
+    prove sells(quote, plain.tier, plain.quantity)
+    prove invoice(quote, plain.tier, plain.quantity) <= plain.cost.units
+  }
+
+  if best_order(quote, need) is some(order) { prove sells(charged, order.tier, order.quantity) }
 }
 
 // A larger need never goes back to an earlier price break, or to a fee at the same one.

@@ -81,6 +81,7 @@ pub fn cheapest_lines(others: Costs, seller: Seller, need: Need) -> List<Line> {
   for i in 0..quotes.size {
     invariant tallies.size == i + 1
     invariant every open in 0..i + 1 { tallies[open].is_right(others, seller, open) }
+    invariant every open in 0..i { tallies[open + 1].follows(tallies[open], quotes[open]) }
 
     tallies.push(tallies[i].next(seller, i))
   }
@@ -118,10 +119,20 @@ pub fn cheapest_lines(others: Costs, seller: Seller, need: Need) -> List<Line> {
 // ordering for a need of 0.
 fn smallest_order(others: Costs, waived: Costs, quote: Quote, need: Size, total: Cents) -> Order {
   require need < others.size, waived.size == others.size
+  proved require any tier: Int, quantity: Int {
+    is_line_for(others, waived, quote, need, total, tier, quantity)
+  }
+
   claim orders.is_sound(result, quote, 1)
-    and meets_total(others, waived, quote, need, total, result)
+  claim is_line_for(others, waived, quote, need, total, result.tier, result.quantity)
 
   for wanted in 1..need {
+    invariant every tier: Int, quantity: Int {
+      if quantity < wanted {
+        not is_line_for(others, waived, quote, need, total, tier, quantity)
+      }
+    }
+
     order = orders.just_enough(quote, wanted) else break
     if meets_total(others, waived, quote, need, total, order) { return order }
   }
@@ -129,13 +140,34 @@ fn smallest_order(others: Costs, waived: Costs, quote: Quote, need: Size, total:
   // Any larger line covers the need by itself. At each price, only the smallest can be cheapest, or
   // else the smallest that ships free.
   for tier in 0..quote.breaks.size {
-    for only_free in [false, true] {
-      order = orders.order_in_tier(quote, tier, max(need, 1), only_free) else continue
-      if meets_total(others, waived, quote, need, total, order) { return order }
+    invariant every tried in 0..tier, quantity: Int {
+      not is_line_for(others, waived, quote, need, total, tried, quantity)
     }
+
+    smallest = orders.order_in_tier(quote, tier, max(need, 1)) else continue
+    if meets_total(others, waived, quote, need, total, smallest) { return smallest }
+    free = orders.order_in_tier(quote, tier, max(need, 1), only_free: true) else continue
+    if meets_total(others, waived, quote, need, total, free) { return free }
   }
 
+  // No line was missed, so this is never reached.
+  prove false
   panic("some line has that total")
+}
+
+// The quote sells this line, and with it the need costs no more than `total`.
+spec fn is_line_for(
+  others: [Cents?],
+  waived: [Cents?],
+  quote: Quote,
+  need: Int,
+  total: Int,
+  tier: Int,
+  quantity: Int,
+) -> Bool {
+  orders.sells(quote, tier, quantity)
+    and costs.cost_of_rest(others, waived, quote, tier, quantity, need) is some(rest)
+    and rest + line_cents(quote, tier, quantity) <= total
 }
 
 fn meets_total(
@@ -146,6 +178,9 @@ fn meets_total(
   total: Cents,
   order: Order,
 ) -> Bool {
+  proved require need < others.size, waived.size == others.size, orders.is_sound(order, quote, 1)
+  claim result == is_line_for(others, waived, quote, need, total, order.tier, order.quantity)
+
   parts = order.cost - order.shipping
   left = max(need - order.quantity, 0)
   rest = if orders.is_enough_to_ship_free(quote, parts) { waived[left] } else { others[left] }

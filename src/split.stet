@@ -61,6 +61,18 @@ pub fn suggest(listed: [Quote], limit: SellerLimit, need: Need) -> Split? {
     }
   }
 
+  // A seller's shipping is dropped exactly when one of its lines comes to the amount or more.
+  claim if result is some(split) {
+    every sent in split.shipments {
+      seller = quotes.sellers(listed)[sent.seller]
+      if seller.free_shipping_from is some(amount) and sent.lines.any(line => line.cost >= amount) {
+        sent.shipping == 0
+      } else {
+        sent.shipping == seller.shipping
+      }
+    }
+  }
+
   // The chart's tables meet this too, which is how the two are known to agree.
   claim every budget: Budget {
     (result is some(split) and split.total.units <= budget.cents) == budgets.buys(
@@ -298,7 +310,8 @@ proof fn single_order_is_a_split(
   if sellers.find_where(seller => seller.quotes.has(quote)) is some(position)
       and sellers[position].quotes.find(quote) is some(at) {
     line = Line { quote: at, tier: order.tier, quantity: order.quantity, cost: 0 }
-    single: List<Shipment> = [Shipment { seller: position, lines: [line], shipping: 0 }]
+    sent = Shipment { seller: position, lines: [line], shipping: order.shipping }
+    single: List<Shipment> = [sent]
     split_is_tried(sellers, sellers.size, limit, single, need, Budget { cents: order.cost.units })
   }
 }

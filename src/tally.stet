@@ -1,7 +1,7 @@
 // The lowest costs with lines from one seller, which are built up through its quotes.
 import ./budgets
 import ./costs { Cents, Costs }
-import ./quotes { Seller }
+import ./quotes { Quote, Seller }
 
 // `owing` has the seller's fee in each cost, unless one of these lines ships free. `waived` has the
 // costs if a line from a later quote ships free, and is none if there can be no such line.
@@ -34,9 +34,17 @@ pub fn Tally.table(self, is_waived: Bool) -> read Costs {
   @owing
 }
 
+// Each of its tables adds one quote to the one before.
+pub spec fn Tally.follows(self, before: Tally, quote: Quote) -> Bool {
+  costs.adds_quote(before.owing, before.table(true), @owing, quote, quote.breaks.size)
+    and (@waived is not some(waived)
+      or costs.adds_quote(before.table(true), before.table(true), waived, quote, quote.breaks.size))
+}
+
 // Takes in the quote at `open`.
 pub fn Tally.next(self, seller: Seller, open: Size) -> Tally {
   require open < seller.quotes.size
+  claim result.follows(self, seller.quotes[open])
   claim every others: List<Cents?> {
     if @is_right(others, seller, open) { result.is_right(others, seller, open + 1) }
   }
