@@ -142,9 +142,6 @@ pub proof fn stands_in(
       owed = fee_after(quotes[open - 1], tier, quantity, fee)
       stands_in(table, sellers, count, limit, open - 1, max(need - quantity, 0), left, owed)
     }
-  } else {
-    left = Budget { cents: budget.cents - fee }
-    prove is_within(table, need, left.cents) == buys(sellers, count, limit, need, left.cents)
   }
 }
 

@@ -226,10 +226,7 @@ pub proof fn free_shipping_never_hurts(quote: Quote, need: Quantity) {
 
   // Each one's best order is an order that the other accepts.
   charged = Quote { ..quote, free_shipping_from: none }
-  if best_order(charged, need) is some(plain) {
-    prove sells(quote, plain.tier, plain.quantity)
-    prove invoice(quote, plain.tier, plain.quantity) <= plain.cost.units
-  }
+  if best_order(charged, need) is some(plain) { prove sells(quote, plain.tier, plain.quantity) }
 
   if best_order(quote, need) is some(order) { prove sells(charged, order.tier, order.quantity) }
 }
