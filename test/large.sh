@@ -29,3 +29,26 @@ END
 
 "$PROGRAM" chart close.json --to 1000000 | grep -c 'all 40,000 crossovers' > /dev/null
 test "$("$PROGRAM" guide close.json --to 1000000 | grep -c Twenty-fives)" -eq 20000
+
+# The hundred suppliers again, each shipping free from a different amount, up to the largest.
+awk '{
+  for (s = 1; s <= 100; s++) sub("\"S" s "\",", sprintf("&\"free_shipping_from\": %d,", 10 * s ^ 3))
+  print
+}' many.json > free.json
+
+grep -qF '"free_shipping_from": 10000000,' free.json
+"$PROGRAM" chart free.json --to 1000000000 | tail -n 1 | grep -q '</svg>'
+"$PROGRAM" guide free.json --to 1000000000 | tail -n 1 | grep -q '^[0-9,]*–1,000,000,000 '
+
+# The lowest price, up to the largest amount, saves the largest fee.
+cat > dust.json <<'END'
+{"part": "Dust", "quotes": [
+  {"supplier": "Loose", "shipping": 10000000, "free_shipping_from": 10000000,
+   "breaks": [{"quantity": 1, "price": 0.000001}]}
+]}
+END
+
+"$PROGRAM" order dust.json 1000000000 | grep -qF ' 9,999,999,995,000 '
+"$PROGRAM" guide dust.json --to 1000000000 | grep -q '^5,000–1,000,000,000 .* up to \$1,000.00$'
+"$PROGRAM" chart dust.json --to 1000000000 -o dust.svg
+grep -qF '>Buy 9,999,999,995,000<' dust.svg

@@ -35,3 +35,8 @@ END
 
 "$PROGRAM" split dear.json 1000000 | grep -qF ' $19,999,999,990,000,000.00.'
 "$PROGRAM" chart dear.json --to 1000000 --split | tail -n 1 | grep -q '</svg>'
+
+# The ten again, from one seller that ships free from $10,000. Only the fifth line comes to that.
+sed 's/"shipping": 5,/& "seller": "All", "free_shipping_from": 10000,/g' ten.json > one.json
+"$PROGRAM" split one.json 1000000 | grep -qxF 'In all: 1,000,000 ordered, 0 spare, $30,000.00.'
+"$PROGRAM" chart one.json --to 1000000 --split | grep -c '>Split order<' > /dev/null
