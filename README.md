@@ -2,8 +2,9 @@
 
 Charts the cheapest way to buy any quantity of a part. Give it your suppliers' quotes and a range of
 quantities. It draws each supplier's cost on logarithmic axes, traces the cheapest in that supplier's
-color, labels the crossovers, and shades the ranges where buying extra to reach a discount costs
-less. A table under the plot says what to order. It can also split an order among suppliers.
+color, labels the crossovers, and shades the ranges where buying extra to reach a discount or free
+shipping costs less. A table under the plot says what to order. It can also split an order among
+suppliers.
 
     stet build                 # writes tmp/main
     tmp/main chart examples/regulator.json --to 100000 -o tmp/chart.svg
@@ -16,7 +17,8 @@ standard input. The exit code is 1 if nobody can fill even the smallest need, 2 
 if the output can't be written.
 
 To use the table, find the row with your need. Round the need up to a whole pack, and order that or
-the row's smallest order, whichever is more.
+the row's smallest order, whichever is more. A row never mixes orders that pay for shipping with
+orders that don't.
 
 ## Splitting an order
 
@@ -33,6 +35,9 @@ the row's smallest order, whichever is more.
 A quote gives at most one line. The line keeps that quote's minimum, pack and stock, reaches its
 breaks by its own quantity, and is rounded by itself. Each seller charges shipping once. `--sellers N`
 allows at most N sellers. The last line compares the split with the top line of `order`.
+
+**A seller ships all its lines free when one of them reaches `free_shipping_from` by itself.** Lines
+aren't added together for this, so a seller that does add them may charge less than is shown.
 
 `chart --split` adds a dashed line, "Split order", wherever a split costs less than the traced line or
 goes on past it. It takes `--sellers` too. Everything else there, and in `guide` and `order`, is about
@@ -60,15 +65,17 @@ no allowed split has the stock.
 | Field | Meaning | If it's left out |
 |-|-|-|
 | `breaks` | Unit prices, by rising quantity. An order pays the price of the last break that it reaches, for all its parts. Nothing is sold below the first. | required |
-| `seller` | Who ships it, in any case. One seller's quotes ship together, so they're refused if their `shipping` differs. Each keeps its own stock. | the `supplier` |
+| `seller` | Who ships it, in any case. One seller's quotes ship together, so they're refused if their `shipping` or `free_shipping_from` differs. Each keeps its own stock. | the `supplier` |
 | `minimum` | The smallest order. | 1 |
 | `pack` | Orders are multiples of this, such as a reel's size. | 1 |
 | `stock` | The largest order. | no limit |
 | `shipping` | A fee for each order. | 0 |
+| `free_shipping_from` | An order ships free if its parts, rounded to the cent, come to this much or more. The fee doesn't count toward it. With 0, every order ships free. | the fee is always charged |
 | `currency` | The sign in front of each amount. | `$` |
 
-Quantities go up to 1,000,000,000, and prices and fees to 10,000,000. A unit price can have six
-decimals. The parts' total is rounded once, with half a cent going up, and then shipping is added.
+Needs and a quote's quantities go up to 1,000,000,000, and prices, fees and `free_shipping_from` to
+10,000,000. A unit price can have six decimals. The parts' total is rounded once, with half a cent
+going up, and then any shipping is added. An order buys extra to ship free wherever that costs less.
 List a seller's cut tape and its reels as two suppliers with one `seller`.
 
 ## What's proved, and what's tested
@@ -79,6 +86,8 @@ Proved of single orders, for any quotes:
 - Its cost is the invoice's, to the cent, and no other order from that supplier covers the need for
   less. Of orders that tie, it's the smallest. A supplier is only said to lack the stock if it has no
   order that covers the need.
+- Shipping is dropped exactly when the parts come to `free_shipping_from` or more. Without that field
+  it's always charged, and adding the field never makes a need cost more.
 - The best cost never falls as the need rises.
 
 Proved of the plan that `chart` and `guide` show, for any quotes and any range:
@@ -88,9 +97,9 @@ Proved of the plan that `chart` and `guide` show, for any quotes and any range:
 - The traced supplier is cheapest at every quantity in its stretch, and the rows there name the same
   supplier. Each crossover is the first whole quantity at which the supplier before it is no longer
   cheapest. If several are cheapest there, or at the start of the range, the first one listed wins.
-- A row has one unit price. For every need in it, the way to use the table that's given above leads
-  to the suggested order. The supplier accepts that order at that price, and no order from any
-  supplier covers the need for less.
+- A row has one unit price and one shipping charge. For every need in it, the way to use the table
+  that's given above leads to the suggested order. The supplier accepts that order at that price, and
+  no order from any supplier covers the need for less.
 - A row is marked as overbuying exactly where the best order costs less than every supplier's
   smallest order that covers the need. Such a row has one order for all its needs, and its saving is
   the largest that any of them gets, to the cent.
@@ -101,7 +110,7 @@ Proved of splits, for any quotes, need and limit on sellers, whenever the search
 - No line breaks a minimum, a pack size or a stock limit, no quote gives two lines, and no more
   sellers are used than are allowed. The lines cover the need.
 - Each line's parts are priced as on the invoice, and the total is those and each seller's shipping
-  once, to the cent.
+  once, to the cent. That's dropped exactly when one of its lines comes to the amount or more.
 - No allowed split costs less, and nor does any single order. A need is only refused if no allowed
   split covers it.
 - The total never falls as the need rises, and never rises when more sellers are allowed.
@@ -115,6 +124,8 @@ rest is only tested:
 - **The text of `guide` and `order`.** It's read back and compared with a model that tries every
   order, for needs up to 60 and prices up to four cents. The same model checks that rows aren't split
   without a reason. Larger amounts have examples.
+- **That quotes without `free_shipping_from` get the same text and picture as before that field,** by
+  the earlier examples and models.
 - **Which quotes share a seller,** and their order, by examples and by the model below. The proofs
   take those groups as given, and show only that no quote is lost or made up.
 - **Which split wins a tie, and the text of `split`.** They're compared with a model that tries every
@@ -137,4 +148,4 @@ make a 200 MB picture. Give such quotes a narrower range.
 A split's time grows with the need and the number of price breaks, and with `--sellers` if that's
 below the number of sellers. A million parts from ten quotes of six breaks take 1 to 4 s and up to
 400 MB. From a hundred such quotes they take 14 s and 900 MB, or 6 minutes and 3.4 GB with
-`--sellers 25`.
+`--sellers 25`. A seller that has several quotes and `free_shipping_from` takes about twice as long.
