@@ -80,6 +80,9 @@ List a seller's cut tape and its reels as two suppliers with one `seller`.
 
 ## What's proved, and what's tested
 
+The proofs cover the numbers that the program works out. Reading your quotes, and printing or drawing
+the answer, are only tested.
+
 Proved of single orders, for any quotes:
 
 - A suggested order covers the need, and breaks no minimum, pack size or stock limit.
@@ -97,27 +100,31 @@ Proved of the plan that `chart` and `guide` show, for any quotes and any range:
 - The traced supplier is cheapest at every quantity in its stretch, and the rows there name the same
   supplier. Each crossover is the first whole quantity at which the supplier before it is no longer
   cheapest. If several are cheapest there, or at the start of the range, the first one listed wins.
-- A row has one unit price and one shipping charge. For every need in it, the way to use the table
-  that's given above leads to the suggested order. The supplier accepts that order at that price, and
-  no order from any supplier covers the need for less.
+- A row has one unit price and one shipping charge. Round any need in it up to a whole pack, and take
+  that or the row's smallest order, whichever is more. The supplier accepts that order at that price,
+  and no order from any supplier covers the need for less.
 - A row is marked as overbuying exactly where the best order costs less than every supplier's
   smallest order that covers the need. Such a row has one order for all its needs, and its saving is
   the largest that any of them gets, to the cent.
 - Working out the plan always ends, and never panics, given enough memory.
 
-Proved of splits, for any quotes, need and limit on sellers, whenever the search returns:
+Proved of splits, for any quotes, any limit on sellers and any need up to a million:
 
 - No line breaks a minimum, a pack size or a stock limit, no quote gives two lines, and no more
   sellers are used than are allowed. The lines cover the need.
 - Each line's parts are priced as on the invoice, and the total is those and each seller's shipping
-  once, to the cent. That's dropped exactly when one of its lines comes to the amount or more.
+  once, to the cent.
+- A seller's shipping is dropped exactly when one of its lines comes to `free_shipping_from` or more.
 - No allowed split costs less, and nor does any single order. A need is only refused if no allowed
   split covers it.
 - The total never falls as the need rises, and never rises when more sellers are allowed.
 - The totals that `chart --split` draws from are those that `split` gives.
 
-The proofs begin with quotes that have been read, and stop at the plan's and the split's numbers. The
-rest is only tested:
+These rules for splits have two gaps. They assume that the search finishes, and that each quote was
+put under the right seller, just once. Both are only tested, though it's proved that no quote is lost
+or made up. A mistake in that grouping could use a quote's stock twice, or charge the wrong shipping.
+
+Only tested:
 
 - **Reading the quotes and the command line,** by examples and generated prices and quantities. So
   are the exit codes, and that a chart isn't saved over a file of quotes.
@@ -126,8 +133,7 @@ rest is only tested:
   without a reason. Larger amounts have examples.
 - **That quotes without `free_shipping_from` get the same text and picture as before that field,** by
   the earlier examples and models.
-- **Which quotes share a seller,** and their order, by examples and by the model below. The proofs
-  take those groups as given, and show only that no quote is lost or made up.
+- **Grouping the quotes by seller,** and their order, by examples and by the model below.
 - **Which split wins a tie, and the text of `split`.** They're compared with a model that tries every
   split of up to five quotes, for needs up to 30. Larger amounts have examples.
 - **The picture.** Tests read the SVG back, taking costs from the axis labels and suppliers from the
