@@ -47,3 +47,45 @@ None of these breaks a rule, but each could hurt a user.
 7. **Very large splits are slow,** as README.md warns. A million parts from 100 quotes took 13 s, or
    133 s and 1.2 GB with `--sellers 25`. With all 100 from one seller that has free shipping, they
    took 49 s and 1.7 GB.
+
+## 2027-01-09, at 71fd9fd (a second look at the same code)
+
+**No bug found.** Point 8 comes closest.
+
+### What I tried
+
+- 2,800 charts of lifelike quotes, with ranges up to ten million, read back against a separate model at
+  189,000 needs: the table's order, the traced line and the shading. All agreed.
+- 7,000 splits of those quotes, for needs up to 300,000. Each kept its terms, added up, had the same
+  total with the quotes shuffled, and was on the dashed line if it beat a single order.
+- About 4,300 markets built to nearly tie, with ranges up to a billion, in search of slow runs with
+  few rows. The 54 that I stopped at 15 s all had thousands of real crossovers. Quotes made by hand
+  were slower for each row (see 8).
+- 1,000 and 5,000 quotes, and quotes of 1,000 breaks. The slowest run was 32 s, to split 30,000 parts
+  among three of 5,000 sellers.
+- Input that stalls for 150 s, and a reader that does. Closed streams, `<(…)`, and `-o` onto a named
+  pipe, a dangling link, a private file and `/dev/stdout`. Odd numbers and repeated options.
+- Names in Chinese, Cyrillic, Hebrew and Persian, with emoji and invisible characters, and currency
+  signs with a dot or in Arabic. I looked at two such charts in Chromium, which had no Chinese font.
+
+### For the owner to decide
+
+8. **Some near ties take far longer than their rows suggest.** A and B both charge $0.666667 each. A
+   sells packs of 4 with $5.99 shipping, and B sells singles with $7.99. B wins by a cent once in
+   10,000 needs. `guide --to 1000000000` takes 92 s for 200,000 crossovers, where README.md gives 3 s
+   for 400,000. With eight dearer suppliers added, a tenth of that range takes 23 s. I don't count it
+   as a bug: ten million needs take 1 to 4 s, a cent off A's shipping makes it instant, and README.md
+   says to narrow the range for one price in different packs. Should it be quicker, or README.md's
+   figure be qualified?
+9. **A chart with `--sellers` doesn't say that it has a limit.** `chart examples/microcontroller.json
+   --to 20000 --split --sellers 1` says "Out of stock from 9,401", though a split can fill 13,040.
+   The gray range is as the ticket asks, but someone who's handed the picture would think that the
+   parts can't be had. Should the legend name the limit?
+10. **A seller that's spelled two ways is charged shipping twice, and nothing shows why.** Take two
+    quotes of ten parts at $1 with $8 shipping, from "Mouser Electronics". If one has a no-break space,
+    as text pasted from a web page may, `split` for 20 gives $36.00 in place of $28.00. So does a
+    doubled or zero-width space. NOTES.md only promises to ignore case and spaces at the ends, and no
+    output names the sellers. Should such names match, or `split` show them?
+11. **A currency sign in Arabic letters turns the chart's ranges of totals around.** With `"د.إ"` in
+    examples/regulator.json, the first row shows needs 1–6 beside totals that read 7.20–2.45 from the
+    left. The amounts are right, and `"AED "` has no such letters. Is that worth mending?
