@@ -98,6 +98,27 @@ test "quotes that come on standard input aren't lost to the chart" with scenario
   })
 }
 
+test "a draft with a typo isn't lost to a chart of other quotes" with scenarios {
+  bolt = """
+    \{"part": "Bolt", "quotes": [
+      \{"supplier": "Near", "stock": 500, "breaks": [\{"quantity": 1, "price": 1}]}]}
+    """
+  draft = """
+    \{"part": "Nut", "quotes": [
+      \{"supplier": "Far", "stok": 900, "breaks": [\{"quantity": 1, "price": 0.5}]}]}
+    """
+  with_tool(() => {
+    scenarios.write_file("quotes.json", bolt)
+    scenarios.write_file("draft.json", draft)
+    saving = run_command("chart quotes.json --to 100 -o draft.json")
+    expect scenarios.read_file("draft.json") == draft
+    expect saving.exit_code == 2 and saving.stdout == "" and saving.stderr.contains("draft.json")
+
+    reading = run_command("order draft.json 10")
+    expect reading.exit_code == 2 and reading.stdout == "" and reading.stderr.contains("stok")
+  })
+}
+
 // A filter in a pipe can change the quotes on their way in, so they needn't match what's on disk.
 test "a chart replaces any file but one of quotes, however its own came in" with scenarios {
   edited = example.replace("Northline", "Southline")
