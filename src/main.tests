@@ -120,14 +120,14 @@ test "a draft with a typo isn't lost to a chart of other quotes" with scenarios 
 }
 
 // A filter in a pipe can change the quotes on their way in, so they needn't match what's on disk.
-test "a chart replaces any file but one of quotes, however its own came in" with scenarios {
+test "a chart replaces only a picture or an empty file, however its quotes came in" with scenarios {
   edited = example.replace("Northline", "Southline")
   (source, input) = each(("in.json", ""), ("-", Text(example)), ("-", edited))
-  (contents, is_quotes) = each(
+  (contents, is_kept) = each(
     (Text(example), true),
     (edited, true),
     ("<svg></svg>", false),
-    (`{"part": "Bolt"}`, false),
+    (`{"part": "Bolt"}`, true),
     ("", false),
   )
 
@@ -135,8 +135,40 @@ test "a chart replaces any file but one of quotes, however its own came in" with
     scenarios.write_file("out", contents)
     image = run_command("chart {source} --to 10", input).stdout
     saving = run_command("chart {source} --to 10 -o out", input)
-    expect scenarios.read_file("out") == if is_quotes { contents } else { image }
-    expect saving.exit_code == if is_quotes { 2 } else { 0 }
+    expect scenarios.read_file("out") == if is_kept { contents } else { image }
+    expect saving.exit_code == if is_kept { 2 } else { 0 }
+  })
+}
+
+// Random bytes seldom begin as a picture does, or nearly so.
+table Opening | text: Str {
+  nothing     | ""
+  picture     | "<svg"
+  cut_short   | "<sv"
+  capitals    | "<SVG"
+  blank_line  | "\n<svg"
+  order_mark  | "\u{feff}<svg"
+  declaration | "<?xml version='1.0'?><svg"
+  web_page    | "<html><svg"
+}
+
+test "saving a chart never destroys a file that isn't a picture" (
+  opening: Opening,
+  rest: List<u8>?,
+  with_split: Bool,
+) with scenarios {
+  contents = concat([opening.text, rest else []])
+  command = if with_split { "chart in.json --to 10 --split" } else { "chart in.json --to 10" }
+  with_tool(() => {
+    scenarios.write_file("mine.svg", contents)
+    saving = run_command("{command} -o mine.svg")
+    if contents.is_empty() or contents.starts_with("<svg") {
+      expect saving == CommandResult {}
+      expect scenarios.read_file("mine.svg") == run_command(command).stdout
+    } else {
+      expect scenarios.read_file_bytes("mine.svg") == contents
+      expect saving.exit_code == 2 and saving.stdout == "" and saving.stderr.contains("mine.svg")
+    }
   })
 }
 

@@ -48,5 +48,29 @@ expect_exit 1 "$PROGRAM" order quotes.json 901
 expect_exit 2 "$PROGRAM" order missing 1
 expect_text err 'no such file or folder'
 
+# Pipes and devices take a chart. So does a standard stream, even if it leads to a log.
+expect_exit 0 "$PROGRAM" chart quotes.json --to 1000 -o /dev/null
+mkfifo pipe
+timeout 60 cat pipe > piped.svg &
+expect_exit 0 "$PROGRAM" chart quotes.json --to 1000 -o pipe
+wait
+cmp piped.svg chart.svg
+
+ln -s /dev/stdout stream
+for stream in /dev/stdout /dev/stderr /dev/fd/1 /dev/fd/2 /proc/self/fd/1 /proc/self/fd/2 stream; do
+  echo Started > log
+  "$PROGRAM" chart quotes.json --to 1000 -o "$stream" >> log 2>&1
+  { echo Started; cat chart.svg; } | cmp - log
+done
+
+# A file isn't a stream just because one leads to it.
+echo Started > log
+ln -s log log_link
+for name in log log_link; do
+  "$PROGRAM" chart quotes.json --to 1000 -o "$name" >> log 2> err || true
+  echo Started | cmp - log
+  expect_text err "$name"
+done
+
 expect_exit 0 "$PROGRAM" --help
 expect_text out usage
