@@ -24,6 +24,7 @@
 10. Shipping is dropped exactly when the parts of my order, or of one of my lines from that seller,
     come to `free_shipping_from` or more.
 11. Quotes without `free_shipping_from` get the same answers as they did before there was such a field.
+12. Saving a chart never destroys a file that isn't a picture.
 
 ## Other rules
 
@@ -42,7 +43,8 @@
 - A price may rise at a later break, and is charged as quoted.
 - Quotes are refused for an unknown field, breaks that are out of order, too many decimals, a blank
   name, a control character in a name, or two suppliers whose names differ only in case.
-- A chart is never saved over a file that holds valid quotes, whether or not they are its own.
+- `-o` keeps a file that it isn't allowed to read, unless it's empty, and exits with 2.
+- `-o /dev/stdout` and `-o /dev/stderr` count as devices, even where the shell sends them to a file.
 - If the stock ends inside the range, the chart grays out the rest, and the exit code is still 0.
 - When there are too many crossovers to label above the plot (about 48), it leaves out those that
   would crowd the one before, and says so. A stretch of 40 pixels or more keeps the labels at both

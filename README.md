@@ -16,6 +16,9 @@ suppliers.
 standard input. The exit code is 1 if nobody can fill even the smallest need, 2 for bad input, and 3
 if the output can't be written.
 
+**`-o` replaces an ordinary file only if it's empty or begins with `<svg`,** as these charts do. Any
+other is left untouched, with exit code 2. New files, pipes and devices are written to.
+
 To use the table, find the row with your need. Round the need up to a whole pack, and order that or
 the row's smallest order, whichever is more. A row never mixes orders that pay for shipping with
 orders that don't.
@@ -127,7 +130,10 @@ or made up. A mistake in that grouping could use a quote's stock twice, or charg
 Only tested:
 
 - **Reading the quotes and the command line,** by examples and generated prices and quantities. So
-  are the exit codes, and that a chart isn't saved over a file of quotes.
+  are the exit codes.
+- **Which files `-o` replaces,** on generated contents, and on real links, pipes and devices. It's
+  proved that nothing is saved without that check. A file that another program writes between the
+  check and the save isn't protected.
 - **The text of `guide` and `order`.** It's read back and compared with a model that tries every
   order, for needs up to 60 and prices up to four cents. The same model checks that rows aren't split
   without a reason. Larger amounts have examples.

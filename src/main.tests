@@ -83,8 +83,11 @@ test "chart prints or saves the same picture, but never over the quotes" with sc
     expect run_command("chart in.json --to 1000 -o out.svg") == CommandResult {}
     expect scenarios.read_file("out.svg") == printed.stdout
 
-    expect run_command("chart in.json --to 1000 -o ./in.json")
-      == CommandResult { exit_code: 2, stderr: "pricebreak: --out is a file of quotes\n" }
+    expect run_command("chart in.json --to 1000 -o ./in.json") == CommandResult {
+      exit_code: 2,
+      stderr: "pricebreak: won't replace ./in.json, which isn't empty or a chart\n",
+    }
+
     expect scenarios.read_file("in.json") == example
     expect run_command("chart in.json --to 1000 -o missing/out.svg").exit_code == 3
     expect run_command("chart in.json --from 2 --to 1").exit_code == 2
