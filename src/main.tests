@@ -298,6 +298,68 @@ test "split covers a million parts, with extra to reach a discount" with scenari
   expect_split(input, "1000000", expected)
 }
 
+// Returns quotes of ten relays with $8 shipping, given each one's supplier, seller and price.
+fn relays(listed: [(Str, Str, Str)]) -> Text {
+  written = listed.map(((supplier, seller, price)) => """
+    \{"supplier": "{supplier}", "seller": "{seller}", "shipping": 8, "stock": 10,
+     "breaks": [\{"quantity": 1, "price": {price}}]}
+    """)
+  `{"part": "Relay", "quotes": [` + written.join(",") + "]}"
+}
+
+test "a seller that's pasted with a no-break space charges shipping once" with scenarios {
+  input = relays([("Tape", "Mouser Electronics", "1"), ("Tray", `Mouser\u00a0Electronics`, "1")])
+  expected = """
+    Relay: 20 needed
+    Supplier  Order   Each  Shipping   Total
+    Tape         10  $1.00     $8.00  $18.00
+    Tray         10  $1.00     $0.00  $10.00
+    In all: 20 ordered, 0 spare, $28.00.
+    No single quote can fill this need.
+
+    """
+  expect_split(input, "20", expected)
+}
+
+test "a seller's spacing is ignored, a missing space isn't, and names print as typed"
+    with scenarios {
+  input = relays([
+    ("Tape", "Digi Key", "1"),
+    ("Loose", "DigiKey", "1.1"),
+    ("Tray", "digi  key", "1.2"),
+    ("Tube", `Digi \u200b Key`, "1.3"),
+    ("Cut  strip", `\ufeffDIGI\u2009KEY\u2060`, "1.4"),
+  ])
+  expected = """
+    Relay: 50 needed
+    Supplier    Order   Each  Shipping   Total
+    Tape           10  $1.00     $8.00  $18.00
+    Tray           10  $1.20     $0.00  $12.00
+    Tube           10  $1.30     $0.00  $13.00
+    Cut  strip     10  $1.40     $0.00  $14.00
+    Loose          10  $1.10     $8.00  $19.00
+    In all: 50 ordered, 0 spare, $76.00.
+    No single quote can fill this need.
+
+    """
+  expect_split(input, "50", expected)
+}
+
+test "two suppliers that differ only in spacing are refused" with scenarios {
+  input = """
+    \{"part": "Relay", "quotes": [
+      \{"supplier": "Harbor Parts", "breaks": [\{"quantity": 1, "price": 1}]},
+      \{"supplier": "Harbor \u{a0}Parts", "breaks": [\{"quantity": 1, "price": 0.9}]}
+    ]}
+    """
+  with_tool(() => {
+    expect run_command("order - 10", input) == CommandResult {
+      exit_code: 2,
+      stderr: "pricebreak: -: \"quotes\": can't name a supplier twice\n",
+    }
+  })
+}
+
 test "a need that no allowed split covers exits with 1" with scenarios {
   with_tool(() => {
     expect run_command("split - 115", input: washer).exit_code == 0
