@@ -1,3 +1,5 @@
+import ./split
+
 fn sheet_with(quotes: Str) -> Text { `{"part": "Bolt", "quotes": [` + quotes + "]}" }
 
 fn quote_with(fields: Str) -> Text {
@@ -74,6 +76,87 @@ test "quotes are grouped by seller, whatever its case, in the order of their fir
   expect found.map(seller => seller.quotes.map(quote => Text(quote.supplier)).join("+"))
     == ["Tape+ÉMILE", "Ash+Ash bags", "Birch"]
   expect found.map(seller => seller.shipping.units) == [200, 0, 0]
+}
+
+// Each of these is a different name, however it's typed.
+table Firm | name_as_listed: Str {
+  digi_key | "Digi Key"
+  digikey  | "DigiKey"
+  dig_ikey | "Dig iKey"
+  hyphened | "Digi-Key"
+  longer   | "Digi Key Émile"
+}
+
+// Unicode's spaces, and the characters that the rule for names ignores.
+const spaces = " \u{a0}\u{1680}\u{2000}\u{2001}\u{2002}\u{2003}\u{2004}\u{2005}\u{2006}\u{2007}"
+  + "\u{2008}\u{2009}\u{200a}\u{202f}\u{205f}\u{3000}"
+
+const unseen = "\u{200b}\u{2060}\u{feff}"
+
+type Space = Int where 0 <= it < 17
+type Unseen = Int where 0 <= it < 3
+type Filler = space(Space) | unseen(Unseen)
+
+fn typed(fillers: [Filler]) -> Text {
+  fillers
+    .map(filler => match filler {
+      :space(which) => "{spaces.char_list()[which]}"
+      :unseen(which) => "{unseen.char_list()[which]}"
+    })
+    .join("")
+}
+
+// One way to type a firm's name. `gap` goes around each space, and `stray` after each letter.
+data Spelling {
+  firm: Firm,
+  is_upper: Bool,
+  ends: (List<Filler>, List<Filler>),
+  gap: (List<Filler>, Space, List<Filler>),
+  stray: Unseen?,
+}
+
+fn Spelling.text(self) -> Text {
+  name = if @is_upper { unicode.upper(@firm.name_as_listed) } else { Text(@firm.name_as_listed) }
+  gap = typed(@gap.0 + [Filler.space(@gap.1)] + @gap.2)
+  stray = if @stray is some(which) { typed([:unseen(which)]) } else { "" }
+  middle = name.chars.map(c => if c == ' ' { gap } else { "{c}{stray}" }).join("")
+  typed(@ends.0) + middle + typed(@ends.1)
+}
+
+test "each firm is one seller and charges shipping once, however it's typed" (
+  spellings: [Spelling; 4],
+) {
+  listed = List.filled_by(4, i => {
+    quote_from("Q{i}", `, "stock": 1, "shipping": 8, "seller": "` + spellings[i].text() + `"`)
+  })
+
+  found = parse(sheet_with(listed.join(","))).quotes
+  expect found.map(quote => Text(quote.seller_name())) == spellings.map(name => name.text())
+
+  // All four parts are needed, at 50 cents each.
+  firms = Set.of(spellings.map(name => name.firm))
+  expect split.suggest(found, firms.size, 4)?.total.units == 4 * 50 + firms.size * 800
+}
+
+test "a firm can't be two suppliers, however it's typed" (first: Spelling, second: Spelling) {
+  expect refusal(quote_from(first.text(), "") + "," + quote_from(second.text(), ""))
+    == if first.firm == second.firm { `"quotes": can't name a supplier twice` } else { "accepted" }
+}
+
+test "a firm's quote with no seller ships with one that names it" (
+  first: Spelling,
+  second: Spelling,
+) {
+  listed = [quote_from(first.text(), ""), quote_from("Bags", `, "seller": "` + second.text() + `"`)]
+  expect sellers(parse(sheet_with(listed.join(","))).quotes).size
+    == if first.firm == second.firm { 1 } else { 2 }
+}
+
+test "a name with nothing but spacing is blank" (fillers: List<Filler>) {
+  name = typed(fillers)
+  expect refusal(quote_from(name, "")) == `"quotes[0].supplier": can't be blank`
+  expect refusal(quote_with(`, "seller": "` + name + `"`)) == `"quotes[0].seller": can't be blank`
+  expect sheet_refusal(sheet_with(quote_with("")).replace("Bolt", name)) == `"part": can't be blank`
 }
 
 test "a seller's quotes can't differ in shipping" {
