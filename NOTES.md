@@ -25,6 +25,8 @@
     come to `free_shipping_from` or more.
 11. Quotes without `free_shipping_from` get the same answers as they did before there was such a field.
 12. Saving a chart never destroys a file that isn't a picture.
+13. Names that differ only in case or in spacing, as README.md defines it, are one seller, who charges
+    shipping once.
 
 ## Other rules
 
@@ -42,7 +44,7 @@
 - Where a lower price takes the parts back under `free_shipping_from`, the fee is charged again.
 - A price may rise at a later break, and is charged as quoted.
 - Quotes are refused for an unknown field, breaks that are out of order, too many decimals, a blank
-  name, a control character in a name, or two suppliers whose names differ only in case.
+  name, or a control character in a name. The part's name is blank by the same rule as a supplier's.
 - `-o` keeps a file that it isn't allowed to read, unless it's empty, and exits with 2.
 - `-o /dev/stdout` and `-o /dev/stderr` count as devices, even where the shell sends them to a file.
 - If the stock ends inside the range, the chart grays out the rest, and the exit code is still 0.
@@ -56,8 +58,7 @@
 
 ### Splits
 
-- Sellers' names match as suppliers' do, whatever their case or the spaces at their ends. A quote with
-  no `seller` has the same seller as one that names its supplier.
+- A quote with no `seller` has the same seller as one that names its supplier.
 - A split's lines are grouped by seller. Sellers come in the order of their first quotes in the file,
   and their lines in the file's order. A seller's shipping is on its first line, and is $0.00 if any of
   its lines ships free.

@@ -68,7 +68,7 @@ no allowed split has the stock.
 | Field | Meaning | If it's left out |
 |-|-|-|
 | `breaks` | Unit prices, by rising quantity. An order pays the price of the last break that it reaches, for all its parts. Nothing is sold below the first. | required |
-| `seller` | Who ships it, in any case. One seller's quotes ship together, so they're refused if their `shipping` or `free_shipping_from` differs. Each keeps its own stock. | the `supplier` |
+| `seller` | Who ships it. One seller's quotes ship together, so they're refused if their `shipping` or `free_shipping_from` differs. Each keeps its own stock. | the `supplier` |
 | `minimum` | The smallest order. | 1 |
 | `pack` | Orders are multiples of this, such as a reel's size. | 1 |
 | `stock` | The largest order. | no limit |
@@ -80,6 +80,11 @@ Needs and a quote's quantities go up to 1,000,000,000, and prices, fees and `fre
 10,000,000. A unit price can have six decimals. The parts' total is rounded once, with half a cent
 going up, and then any shipping is added. An order buys extra to ship free wherever that costs less.
 List a seller's cut tape and its reels as two suppliers with one `seller`.
+
+Names match whatever their case or spacing. The zero-width U+200B, U+2060 and U+FEFF are ignored, and
+then any run of spaces, of any kind, counts as one space, or as none at either end. A name with nothing
+else in it is blank, and is refused. So are two suppliers that match. Names print as they were typed.
+**Other spellings stay apart,** so "Digi Key" and "DigiKey" are two sellers, and each charges shipping.
 
 ## What's proved, and what's tested
 
@@ -139,7 +144,8 @@ Only tested:
   without a reason. Larger amounts have examples.
 - **That quotes without `free_shipping_from` get the same text and picture as before that field,** by
   the earlier examples and models.
-- **Grouping the quotes by seller,** and their order, by examples and by the model below.
+- **Grouping the quotes by seller,** and their order, by examples and by the model below. Which names
+  match is tested on generated spellings.
 - **Which split wins a tie, and the text of `split`.** They're compared with a model that tries every
   split of up to five quotes, for needs up to 30. Larger amounts have examples.
 - **The picture.** Tests read the SVG back, taking costs from the axis labels and suppliers from the

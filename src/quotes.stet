@@ -13,7 +13,14 @@ pub type Fee = Money where 0 <= it <= 10_000_000
 pub type Label = Text
   where not it.chars.any(c => c.is_unsafe_to_print()), "can't have control characters"
 
-pub type Name = Label where not unicode.trim(it).is_empty(), "can't be blank"
+pub type Name = Label where not name_key(it).is_empty(), "can't be blank"
+
+// Names match if their keys do. The zero-width characters go first, so that the spaces on either
+// side of one count as a single run.
+fn name_key(name: Str) -> Text {
+  visible = name.replace("\u{200b}", "").replace("\u{2060}", "").replace("\u{feff}", "")
+  unicode.name_key(unicode.words(visible).join(" "))
+}
 
 // An order of at least `quantity` parts pays `price` for each of them, up to the next break.
 pub data PriceBreak is Json { quantity: Quantity, price: UnitPrice }
@@ -42,7 +49,7 @@ pub type Quotes = List<Quote>
 pub data QuoteSheet is Json { part: Name, currency: Label = "$", quotes: Quotes }
 
 fn has_distinct_suppliers(quotes: [Quote]) -> Bool {
-  Set.of(quotes.map(quote => unicode.name_key(quote.supplier))).size == quotes.size
+  Set.of(quotes.map(quote => name_key(quote.supplier))).size == quotes.size
 }
 
 // One seller's quotes ship together, for one fee.
@@ -53,7 +60,7 @@ pub data Seller { shipping: Fee, free_shipping_from: Fee?, quotes: List<Quote> }
 
 // Sellers come in the order of their first quotes, and each one's quotes stay in order.
 fn by_seller(quotes: [Quote]) -> List<List<Quote>> {
-  quotes.group_by(quote => unicode.name_key(quote.seller_name())).values()
+  quotes.group_by(quote => name_key(quote.seller_name())).values()
 }
 
 // The quotes have to be ones that `parse` accepts.
