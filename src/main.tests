@@ -1,5 +1,6 @@
 // These tests run the real main on a simulated machine.
 import server/scenarios { CommandResult, run_command }
+import ./shapes
 
 const example: Str = embed "../examples/regulator.json"
 
@@ -397,17 +398,42 @@ test "split refuses a need above a million, no sellers, and mixed shipping" with
   })
 }
 
-test "chart --split grays out only what no allowed split fills" with scenarios {
-  with_tool(() => {
-    for (flags, first) in [
-      ("", "7,201"),
-      (" --split", "13,041"),
-      (" --split --sellers 1", "9,401"),
-    ] {
-      drawn = run_command("chart - --to 20000{flags}", input: microcontroller)
-      expect drawn.exit_code == 0 and drawn.stdout.contains(">Out of stock from {first}<")
-      expect drawn.stdout.contains(">Split order<") == (flags != "")
+// Returns the legend's entries for the dashed line and the gray range.
+fn split_and_gray_entries(image: Str) -> List<Text> {
+  drawn = shapes.read_shapes(image)
+  var entries = List<Text>()
+  for i, shape in drawn {
+    if shape.class == "legend" and ["split", "unfilled"].has(drawn[i - 1].class) {
+      entries.push(shape.text)
     }
+  }
+
+  entries
+}
+
+test "the legend says what can't fill the gray range, and names a limit on sellers" with scenarios {
+  (flags, entries) = each(
+    ("", "No single quote fills 7,201 or more"),
+    (" --split", "Split order|Out of stock from 13,041"),
+    (
+      " --split --sellers 1",
+      "Split order, at most 1 seller|No split among at most 1 seller fills 9,401 or more",
+    ),
+    (
+      " --split --sellers 2",
+      "Split order, at most 2 sellers|No split among at most 2 sellers fills 12,401 or more",
+    ),
+    (
+      " --split --sellers 1000",
+      "Split order, at most 1,000 sellers|No split among at most 1,000 sellers fills 13,041 or more",
+    ),
+  )
+
+  with_tool(() => {
+    scenarios.write_file("chart.svg", "<svg xmlns='http://www.w3.org/2000/svg'></svg>\n")
+    expect run_command("chart - --to 20000{flags} -o chart.svg", input: microcontroller)
+      == CommandResult {}
+    expect split_and_gray_entries(scenarios.read_file("chart.svg") else "").join("|") == entries
   })
 }
 
