@@ -1,6 +1,10 @@
 // These tests run the real main on a simulated machine.
+import json
 import server/scenarios { CommandResult, run_command }
+import ./model
+import ./quotes { Quote }
 import ./shapes
+import ./split_model { Basket, Bazaar }
 
 const example: Str = embed "../examples/regulator.json"
 
@@ -434,6 +438,50 @@ test "the legend says what can't fill the gray range, and names a limit on selle
     expect run_command("chart - --to 20000{flags} -o chart.svg", input: microcontroller)
       == CommandResult {}
     expect split_and_gray_entries(scenarios.read_file("chart.svg") else "").join("|") == entries
+  })
+}
+
+type FewSellers = Int where 1 <= it <= 5
+type Buying = single | split | split_among(FewSellers)
+
+// Whether a buyer can get this many parts, by trying every order or every split.
+fn Buying.fills(self, listed: [Quote], baskets: [Basket], need: Int) -> Bool {
+  match self {
+    :single => model.lowest_cents(listed, need) is not none
+    :split => baskets.any(basket => basket.parts >= need)
+    :split_among(most) => baskets.any(basket => basket.parts >= need and basket.sellers <= most)
+  }
+}
+
+test "whatever the legend says can't be bought, can't" (bazaar: Bazaar, buying: Buying)
+    with scenarios {
+  listed = bazaar.quotes()
+  baskets = split_model.baskets(listed)
+  last = split_model.max_need
+  first =
+    List.filled_by(last, i => i + 1).first_where(need => not buying.fills(listed, baskets, need))
+  if first == 1 { return }
+
+  (flags, dashed, gray) = match buying {
+    :single => ("", "", "No single quote fills # or more")
+    :split => (" --split", "Split order", "Out of stock from #")
+    :split_among(most) => {
+      limit = if most == 1 { "at most 1 seller" } else { "at most {most} sellers" }
+      (
+        " --split --sellers {most}",
+        "Split order, {limit}",
+        "No split among {limit} fills # or more",
+      )
+    }
+  }
+
+  with_tool(() => {
+    input = json.encode(QuoteSheet { part: "Bolt", quotes: listed })
+    drawn = run_command("chart - --to {last}{flags}", input)
+    var expected = List<Text>()
+    if drawn.stdout.contains("class='split'") { expected.push(dashed) }
+    if first is some(need) { expected.push(gray.replace("#", "{need}")) }
+    expect drawn.exit_code == 0 and split_and_gray_entries(drawn.stdout) == expected
   })
 }
 
