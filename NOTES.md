@@ -47,7 +47,11 @@
   name, or a control character in a name. The part's name is blank by the same rule as a supplier's.
 - `-o` keeps a file that it isn't allowed to read, unless it's empty, and exits with 2.
 - `-o /dev/stdout` and `-o /dev/stderr` count as devices, even where the shell sends them to a file.
-- If the stock ends inside the range, the chart grays out the rest, and the exit code is still 0.
+- If the stock ends inside the range, the chart grays out the rest, and the exit code is still 0. The
+  legend says "No single quote fills 7,201 or more". With `--split` it says "Out of stock from 13,041",
+  and with `--sellers` too, "No split among at most 1 seller fills 9,401 or more".
+- With `--sellers`, the dashed line's entry is "Split order, at most 1 seller". Both entries name the
+  limit even if the quotes don't have that many sellers.
 - When there are too many crossovers to label above the plot (about 48), it leaves out those that
   would crowd the one before, and says so. A stretch of 40 pixels or more keeps the labels at both
   its ends. The table under the plot always has them all.

@@ -43,8 +43,8 @@ allows at most N sellers. The last line compares the split with the top line of 
 aren't added together for this, so a seller that does add them may charge less than is shown.
 
 `chart --split` adds a dashed line, "Split order", wherever a split costs less than the traced line or
-goes on past it. It takes `--sellers` too. Everything else there, and in `guide` and `order`, is about
-single orders.
+goes on past it. It takes `--sellers` too, and the legend then names the limit. The gray range is what no
+allowed split fills. Everything else there, and in `guide` and `order`, is about single orders.
 
 **For splits, a need or `--to` above 1,000,000 is refused,** with exit code 2. The exit code is 1 if
 no allowed split has the stock.
@@ -153,8 +153,9 @@ Only tested:
   to within a pixel, on generated quotes and on examples up to a billion parts. No test renders it:
   the style sheet only has a check of its colors and line widths. Names are checked for room against
   Helvetica's widths, in ASCII only, so another font or script may be a tight fit.
-- **Where the dashed line is drawn, and where the gray range begins with it.** Those are read back in
-  the same way, on generated quotes up to a need of 30, and on examples up to 60,000.
+- **Where the dashed line is drawn, where the gray range begins with it, and what the legend says of
+  both.** Those are read back in the same way, on generated quotes up to a need of 30, and on examples
+  up to 60,000.
 - **That the search for a split ends and doesn't panic,** up to a million parts and the largest prices.
 - **That writing the text and the picture doesn't panic,** up to the largest quantities and prices.
 - **That a wide range is quick,** on suppliers that nearly tie for a billion needs.

@@ -29,7 +29,7 @@ pub fn draw(sheet: QuoteSheet, plan: Plan, splits: SplitLine? = none) -> Text {
   title = "Cheapest way to buy: {sheet.part}"
   unfilled = if splits is some(line) { line.unfilled } else { plan.unfilled }
   split_costs = splits?.extremes() else []
-  entries = legend_entries(sheet, plan, not split_costs.is_empty(), unfilled)
+  entries = legend_entries(sheet, plan, splits, unfilled)
   listing = Listing(sheet, plan)
 
   // The page widens for long names, so that nothing is cut off.
@@ -75,7 +75,7 @@ pub fn draw(sheet: QuoteSheet, plan: Plan, splits: SplitLine? = none) -> Text {
 fn legend_entries(
   sheet: QuoteSheet,
   plan: Plan,
-  has_split: Bool,
+  splits: SplitLine?,
   unfilled: Needs?,
 ) -> List<LegendEntry> {
   var entries = List<LegendEntry>()
@@ -90,8 +90,10 @@ fn legend_entries(
     entries.push(LegendEntry { sample, label: quote.supplier })
   }
 
-  if has_split {
-    entries.push(LegendEntry { sample: svg.dashed_path("split", "M0 0H22"), label: "Split order" })
+  if splits is some(line) and line.lower.size > 0 {
+    limit = if line.limit is some(most) { ", {wording.seller_limit(most)}" } else { "" }
+    sample = svg.dashed_path("split", "M0 0H22")
+    entries.push(LegendEntry { sample, label: "Split order{limit}" })
   }
 
   if plan.stretches.size > 1 {
@@ -110,10 +112,18 @@ fn legend_entries(
 
   if unfilled is some(needs) {
     sample = svg.rect("unfilled", 0.0, -7.0, 22.0, 14.0)
-    entries.push(LegendEntry { sample, label: "Out of stock from {needs.first.with_commas()}" })
+    entries.push(LegendEntry { sample, label: unfilled_label(needs, splits) })
   }
 
   entries
+}
+
+// Parts are only out of stock if every split has been tried.
+fn unfilled_label(needs: Needs, splits: SplitLine?) -> Text {
+  first = needs.first.with_commas()
+  line = splits else return "No single quote fills {first} or more"
+  most = line.limit else return "Out of stock from {first}"
+  "No split among {wording.seller_limit(most)} fills {first} or more"
 }
 
 // Wraps the entries as words are wrapped, and returns the middle of the last line.

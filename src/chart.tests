@@ -47,14 +47,15 @@ test "the drawn line never falls" (market: Market) {
 
 test "needs that nobody can fill are marked" {
   image = drawn(near_and_far()[1..], 1, 1_000)
-  expect plotted(image, "unfilled").size == 1 and image.contains(">Out of stock from 901<")
+  expect plotted(image, "unfilled").size == 1
+    and image.contains(">No single quote fills 901 or more<")
   expect plotted(drawn(near_and_far(), 1, 1_000), "unfilled").is_empty()
 }
 
 test "the split's line and its sample in the legend are dashed, and nothing else is" {
   listed = near_and_far()
   plan = Plan(listed, Needs { first: 1, last: 1_000 })
-  splits = SplitLine(listed, plan, totals.lowest(quotes.sellers(listed), 2, 1_000))
+  splits = SplitLine(listed, plan, totals.lowest(quotes.sellers(listed), 2, 1_000), 2)
   lines = draw(QuoteSheet { part: "Bolt", quotes: listed }, plan, splits).lines()
   dashed = lines.filter(line => line.contains("dash"))
   expect dashed.size == 2 and dashed == lines.filter(line => line.contains("class='split'"))

@@ -13,6 +13,7 @@ import ./reports
 import ./split
 import ./split_line { SplitLine }
 import ./totals { SellerLimit }
+import ./wording
 
 // Nothing is saved without first looking at what it would replace.
 claim before io.save_or_print(out, _) {
@@ -74,12 +75,7 @@ fn load(file: cli.FileOrDash, need: Quantity) -> QuoteSheet {
 }
 
 fn no_split(limit: SellerLimit?, need: Quantity) -> Failure {
-  among = if limit is some(most) {
-    " among at most {most.with_noun("seller", "sellers")}"
-  } else {
-    ""
-  }
-
+  among = if limit is some(most) { " among {wording.seller_limit(most)}" } else { "" }
   :out_of_stock("no split{among} has the stock to fill a need of {need.with_commas()}")
 }
 
@@ -90,7 +86,7 @@ fn split_chart(sheet: QuoteSheet, options: ChartOptions) -> Text {
   lowest = totals.lowest(quotes.sellers(sheet.quotes), limit, options.to)
   if lowest[options.from] is none { fail no_split(options.sellers, options.from) }
   plan = Plan(sheet.quotes, Needs { first: options.from, last: options.to })
-  chart.draw(sheet, plan, SplitLine(sheet.quotes, plan, lowest))
+  chart.draw(sheet, plan, SplitLine(sheet.quotes, plan, lowest, options.sellers))
 }
 
 const stream_names: List<Text> = [

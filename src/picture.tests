@@ -29,7 +29,7 @@ pub data Picture {
 pub fn Request.picture(self) -> Picture {
   plan = Plan(@quotes, @range)
   splits = @sellers.map(limit => {
-    SplitLine(@quotes, plan, totals.lowest(quotes.sellers(@quotes), limit, @range.last))
+    SplitLine(@quotes, plan, totals.lowest(quotes.sellers(@quotes), limit, @range.last), limit)
   })
 
   image = chart.draw(QuoteSheet { part: "Bolt", quotes: @quotes }, plan, splits)

@@ -78,7 +78,8 @@ fn expect_true_shortage(shown: Picture, unfilled: Needs?) {
   })
 
   if unfilled is some(needs) {
-    expect bands.size == 1 and labels == ["Out of stock from {needs.first.with_commas()}"]
+    expect bands.size == 1
+      and labels == ["No single quote fills {needs.first.with_commas()} or more"]
     expect_band(shown, bands[0], needs)
   } else {
     expect bands.is_empty() and labels.is_empty()

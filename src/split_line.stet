@@ -6,12 +6,19 @@ import ./plan { Plan, suggested_order }
 import ./quotes { Money, Quantity, Quote }
 import ./plot { Frame }
 import ./svg
+import ./totals { SellerLimit }
 
 // `lower` has the needs at which a split is below the traced line, or goes on past it. `unfilled`
-// is the end of the range, if no allowed split has the stock for it.
-pub data SplitLine { totals: Costs, lower: List<Needs>, unfilled: Needs? }
+// is the end of the range, if no allowed split has the stock for it. `limit` is the one that the
+// totals keep to, if the buyer gave one.
+pub data SplitLine { totals: Costs, limit: SellerLimit?, lower: List<Needs>, unfilled: Needs? }
 
-pub fn SplitLine.new(quotes: [Quote], plan: Plan, take totals: Costs) -> SplitLine {
+pub fn SplitLine.new(
+  quotes: [Quote],
+  plan: Plan,
+  take totals: Costs,
+  limit: SellerLimit?,
+) -> SplitLine {
   require plan.range.last < totals.size
   claim if plan.unfilled is some(beyond) and (old totals).get(beyond.first) is some(some(_)) {
     result.lower.size > 0
@@ -36,7 +43,7 @@ pub fn SplitLine.new(quotes: [Quote], plan: Plan, take totals: Costs) -> SplitLi
     }
   }
 
-  SplitLine { totals, lower, unfilled }
+  SplitLine { totals, limit, lower, unfilled }
 }
 
 fn add_need(edit ranges: List<Needs>, need: Quantity) {

@@ -14,10 +14,11 @@ fn is_wanted(shown: Picture, lowest: [Int?], need: Quantity) -> Bool {
   orders.best_cost(shown.quotes, need) is not some(single) or total < single.units
 }
 
-fn expect_true_line(shown: Picture, lowest: [Int?]) {
+fn expect_true_line(shown: Picture, lowest: [Int?], limit: SellerLimit) {
+  among = if limit == 1 { "at most 1 seller" } else { "at most {limit} sellers" }
   pieces = shown.all("split")
   spans = pieces.map(piece => (piece.left(), piece.right()))
-  expect shown.legend.get("Split order")?.class == pieces.first().map(_ => "split")
+  expect shown.legend.get("Split order, {among}")?.class == pieces.first().map(_ => "split")
 
   // Each need that should be drawn is, and whatever is drawn is within a pixel of such a need.
   for need in shown.range.first..=shown.range.last {
@@ -47,10 +48,10 @@ fn expect_true_line(shown: Picture, lowest: [Int?]) {
   if first_unfilled is some(first) {
     [band] = shown.all("unfilled") else panic("there's one gray range")
     expect shown.spans(band, Needs { first, last: shown.range.last })
-    expect shown.legend.has("Out of stock from {first.with_commas()}")
+    expect shown.legend.has("No split among {among} fills {first.with_commas()} or more")
   } else {
     expect shown.all("unfilled").is_empty()
-    expect not shown.legend.any((label, _) => label.starts_with("Out of stock"))
+    expect not shown.legend.any((_, sample) => sample.class == "unfilled")
   }
 }
 
@@ -68,7 +69,7 @@ test "the dashed line and the gray range match trying every split" (
     need => split_model.cheapest(baskets, limit, need)?.cents,
   )
   if lowest[first] is none { return }
-  expect_true_line(drawn(bazaar.quotes(), first, split_model.max_need, limit), lowest)
+  expect_true_line(drawn(bazaar.quotes(), first, split_model.max_need, limit), lowest, limit)
 }
 
 const microcontroller: Str = embed "../examples/microcontroller.json"
@@ -78,7 +79,7 @@ fn example() -> List<Quote> { quotes.parse(microcontroller).quotes }
 fn expect_true_chart(listed: [Quote], first: Quantity, last: Quantity, limit: SellerLimit) {
   lowest =
     totals.lowest(quotes.sellers(listed), limit, last).map(total => total.map(cents => Int(cents)))
-  expect_true_line(drawn(listed, first, last, limit), lowest)
+  expect_true_line(drawn(listed, first, last, limit), lowest, limit)
 }
 
 test "the dashed line is true where many needs share a pixel" {

@@ -2,6 +2,7 @@
 import ./curve { Needs }
 import ./plan { Row }
 import ./quotes { Money, QuoteSheet, UnitPrice }
+import ./totals { SellerLimit }
 
 pub fn money(sheet: QuoteSheet, amount: Money) -> Text {
   "{sheet.currency}{amount.text().with_commas()}"
@@ -48,3 +49,5 @@ pub fn cells(sheet: QuoteSheet, row: Row) -> List<Text> {
 pub fn shortage(unfilled: Needs) -> Text {
   "No supplier has the stock for {unfilled.first.with_commas()} or more."
 }
+
+pub fn seller_limit(most: SellerLimit) -> Text { "at most {most.with_noun("seller")}" }

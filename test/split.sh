@@ -20,8 +20,8 @@ grep -qxF 'In all: 1,000,000 ordered, 0 spare, $30,025.00.' free.txt
 "$PROGRAM" split ten.json 1000000 --sellers 5 | cmp - free.txt
 
 "$PROGRAM" chart ten.json --to 1000000 --split --sellers 4 -o ten.svg
-grep -qF '>Split order<' ten.svg
-grep -qF '>Out of stock from 800,001<' ten.svg
+grep -qF '>Split order, at most 4 sellers<' ten.svg
+grep -qF '>No split among at most 4 sellers fills 800,001 or more<' ten.svg
 
 # The dearest parts, in the largest packs and singly.
 cat > dear.json <<'END'
