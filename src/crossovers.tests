@@ -106,3 +106,14 @@ test "the crossover after which reels win for good is labeled, though a crowd co
   shown = Request { quotes: [plain_quote("Tape", [(1, 0.10)]), reel], range }.picture()
   expect shown.all("crossover middle").last()?.text == "32,011"
 }
+
+test "three of the reel's labels in a row say that tape takes over between them" {
+  reel = Quote { ..plain_quote("Reel", [(1, 0.1)]), pack: 2_500 }
+  range = Needs { first: 1, last: 100_000 }
+  shown = Request { quotes: [plain_quote("Tape", [(1, 0.103)]), reel], range }.picture()
+  expect shown.all("crossover middle").map(caption => caption.text).join("|")
+    == "2,428|2,501|4,855 +1|7,282 +1|9,709 +2|12,501 +2|16,991 +3|21,845 +5|29,127 +6|37,501 +8|48,544 +10|62,501 +13|80,001 +3"
+
+  note = "There&#39;s no room above for all 67 crossovers. +N counts those left out after a label. Each begins a row here."
+  expect shown.all("quiet").last()?.text == note
+}
