@@ -20,6 +20,27 @@ fn expect_none_is_missed(shown: Picture, crossovers: [Stretch], labeled: [Int]) 
   }
 }
 
+// Returns a label's quantity, and its count of the crossovers that are left out after it.
+fn read_label(caption: Shape) -> (Int, Int) {
+  (need, count) = caption.text.cut_text(" +")
+  for number in [need, count else "1"] {
+    expect picture.whole(number) > 0 and number == picture.whole(number).with_commas()
+  }
+
+  (picture.whole(need), picture.whole(count else "0"))
+}
+
+// A reader who counts along the labels is at the right crossover at each, and ends with them all.
+fn expect_counts_add_up(crossovers: [Stretch], labels: [(Int, Int)]) {
+  var counted = 0
+  for (need, left_out) in labels {
+    expect crossovers.get(counted)?.needs.first == need
+    counted += 1 + left_out
+  }
+
+  expect counted == crossovers.size
+}
+
 // A stretch with room for two upright labels is never crowded, so both its crossovers have one.
 fn expect_long_stretches_labeled(shown: Picture, stretches: [Stretch], labeled: [Int]) {
   for i, stretch in stretches {
@@ -44,17 +65,22 @@ fn expect_true_labels(shown: Picture) {
   captions = shown.all("crossover middle")
   (tags, leaders, dots) = (shown.all("tag"), shown.all("leader"), shown.all("crossing"))
   expect tags.size == captions.size and dots.size == captions.size and leaders.size == 2 * dots.size
-  labeled = captions.map(caption => picture.whole(caption.text))
+  labels = captions.map(caption => read_label(caption))
+  labeled = labels.map(label => label.0)
+  expect_counts_add_up(crossovers, labels)
   expect_none_is_missed(shown, crossovers, labeled)
   expect_long_stretches_labeled(shown, stretches, labeled)
   expect_clear(shown, tags)
 
   for i, caption in captions {
-    need = picture.whole(caption.text)
+    need = labeled[i]
     stretch =
       crossovers.first_where(found => found.needs.first == need) else panic("it's a crossover")
     (tag, slant, drop, dot) = (tags[i], leaders[2 * i], leaders[2 * i + 1], dots[i])
     expect tag.left() < caption.left() < tag.right() and tag.top() < caption.top() < tag.bottom()
+
+    // In bold Helvetica of 11 pixels, no character of a label is wider than 6.5.
+    expect max(tag.right() - tag.left(), tag.bottom() - tag.top()) > F64(caption.text.size) * 6.5
 
     // It has the color of the supplier that takes over.
     color = shown.color(shown.quotes[stretch.supplier].supplier)
@@ -98,6 +124,21 @@ test "the labels are true where a crowd of crossovers meets long stretches" (
 
   range = Needs { first: (from else 0) * 100 + 1, last: stock }
   expect_true_labels(Request { quotes, range }.picture())
+}
+
+// The crowd's counts run to thousands, and a much shorter label comes last.
+test "the longest label is clear of the legend, wherever it is" {
+  packs = [10, 25].map(pack => {
+    Quote { ..plain_quote("Packs of {pack}", [(1, 1)]), pack, stock: 200_000 }
+  })
+
+  later = [
+    Quote { ..plain_quote("Later", [(1, 2)]), stock: 500_000 },
+    plain_quote("Last", [(1, 3)]),
+  ]
+  shown = Request { quotes: packs + later, range: Needs { first: 1, last: 900_000 } }.picture()
+  expect_true_labels(shown)
+  expect shown.all("crossover middle").any(caption => read_label(caption).1 >= 1_000)
 }
 
 test "the crossover after which reels win for good is labeled, though a crowd comes before it" {
