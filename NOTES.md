@@ -27,6 +27,7 @@
 12. Saving a chart never destroys a file that isn't a picture.
 13. Names that differ only in case or in spacing, as README.md defines it, are one seller, who charges
     shipping once.
+14. A chart's crossover labels and their counts add up to all its crossovers.
 
 ## Other rules
 
@@ -54,7 +55,8 @@
   limit even if the quotes don't have that many sellers.
 - When there are too many crossovers to label above the plot (about 48), it leaves out those that
   would crowd the one before, and says so. A stretch of 40 pixels or more keeps the labels at both
-  its ends. The table under the plot always has them all.
+  its ends. A label ends with the count of those left out between it and any next one, as in
+  "4,855 +1". The table under the plot always has them all.
 - A shaded or gray range is drawn at least a pixel wide, however few needs it has.
 - The cost axis ends a third above the cheapest line and its savings. A dearer supplier's line is cut
   off there, and may not show at all.

@@ -23,6 +23,9 @@ To use the table, find the row with your need. Round the need up to a whole pack
 the row's smallest order, whichever is more. A row never mixes orders that pay for shipping with
 orders that don't.
 
+A crowded chart leaves some crossovers unlabeled. A label such as "4,855 +1" counts those left out
+after it, and the table has them all.
+
 ## Splitting an order
 
 `split` prints the cheapest set of lines that together cover a need:
@@ -115,6 +118,9 @@ Proved of the plan that `chart` and `guide` show, for any quotes and any range:
   smallest order that covers the need. Such a row has one order for all its needs, and its saving is
   the largest that any of them gets, to the cent.
 - Working out the plan always ends, and never panics, given enough memory.
+
+Proved of a chart's crossover labels: they and their counts add up to all the crossovers, and each
+count is of those between its label and the next. Writing them into the picture is only tested.
 
 Proved of splits, for any quotes, any limit on sellers and any need up to a million:
 

@@ -57,14 +57,9 @@ pub fn draw(sheet: QuoteSheet, plan: Plan, splits: SplitLine? = none) -> Text {
   var y = frame.bottom_of_axis() + 14.0
   if labels.shown.size < plan.stretches.size - 1 {
     count = (plan.stretches.size - 1).with_commas()
-    parts.push(
-      svg.text(
-        "quiet",
-        margin,
-        y,
-        "There's no room above for all {count} crossovers. Each begins a row here.",
-      )
-    )
+    note = "There's no room above for all {count} crossovers."
+      + " +N counts those left out after a label. Each begins a row here."
+    parts.push(svg.text("quiet", margin, y, note))
     y += 10.0
   }
 
