@@ -11,7 +11,28 @@ fi
 # Each line is a currency sign, as JSON would have it.
 cat > signs <<'END'
 د.إ
+.د.ب
+ر.س.\u0020
+(ريال)
+AED د.إ
+د.إ AED
+ש״ח
+₪
+﷼
+؋
+$
+€
+
 END
+
+# And a sign from every 64 characters of Unicode's first two planes, which have all the scripts that
+# run from right to left. These miss the control characters, and leave out the surrogates.
+awk 'BEGIN {
+  for (c = 112; c < 131072; c += 64) {
+    if (c >= 65536) printf "\\u%04x\\u%04x\n", 55296 + int((c - 65536) / 1024), 56320 + c % 1024
+    else if (c < 55296 || c > 57343) printf "\\u%04x\n", c
+  }
+}' >> signs
 
 # Each chart's only row has totals from 2.45 to 7.20.
 echo '<!doctype html><meta charset="utf-8">' > page.html
