@@ -57,6 +57,8 @@
   would crowd the one before, and says so. A stretch of 40 pixels or more keeps the labels at both
   its ends. A label ends with the count of those left out between it and any next one, as in
   "4,855 +1". The table under the plot always has them all.
+- In a browser, a chart's range of totals has its lower amount on the left, whatever the currency sign.
+  For a sign that runs from right to left, that takes an invisible U+200E, which only the chart has.
 - A shaded or gray range is drawn at least a pixel wide, however few needs it has.
 - The cost axis ends a third above the cheapest line and its savings. A dearer supplier's line is cut
   off there, and may not show at all.

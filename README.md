@@ -156,9 +156,11 @@ Only tested:
   split of up to five quotes, for needs up to 30. Larger amounts have examples.
 - **The picture.** Tests read the SVG back, taking costs from the axis labels and suppliers from the
   legend. They compare the axes, lines, shading, crossover labels and table with the proved answers,
-  to within a pixel, on generated quotes and on examples up to a billion parts. No test renders it:
-  the style sheet only has a check of its colors and line widths. Names are checked for room against
-  Helvetica's widths, in ASCII only, so another font or script may be a tight fit.
+  to within a pixel, on generated quotes and on examples up to a billion parts. The style sheet only
+  has a check of its colors and line widths. Names are checked for room against Helvetica's widths, in
+  ASCII only, so another font or script may be a tight fit.
+- **That a range of totals has its lower amount on the left,** in Chromium, for some 2,000 currency
+  signs. No other test uses a browser, and this one is skipped if Chromium isn't installed.
 - **Where the dashed line is drawn, where the gray range begins with it, and what the legend says of
   both.** Those are read back in the same way, on generated quotes up to a need of 30, and on examples
   up to 60,000.

@@ -656,3 +656,19 @@ test "split doesn't add a seller's lines together to reach the amount" with scen
     """
   expect_split(northline, "650", expected)
 }
+
+test "only a chart with a right-to-left sign has a mark of direction in its totals" with scenarios {
+  (sign, mark) =
+    each(("د.إ", "\u{200e}"), ("ש\u{05f4}ח", "\u{200e}"), ("€", ""), ("₪", ""), ("руб", ""))
+  input = """
+    \{"part": "Regulator", "currency": "{sign}", "quotes": [
+      \{"supplier": "Bench Bits", "stock": 400, "shipping": 1.5,
+       "breaks": [\{"quantity": 1, "price": 0.95}, \{"quantity": 10, "price": 0.62}]}
+    ]}
+    """
+  with_tool(() => {
+    expect run_command("chart - --to 100 -o chart.svg", input) == CommandResult {}
+    expect scenarios.read_file("chart.svg")?.contains(">{sign}2.45{mark}–{sign}7.20<") == true
+    expect run_command("guide - --to 100", input).stdout.contains(" {sign}2.45–{sign}7.20\n")
+  })
+}

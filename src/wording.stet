@@ -20,14 +20,14 @@ pub fn unit_price(sheet: QuoteSheet, price: UnitPrice) -> Text {
 
 pub fn needs(range: Needs) -> Text { between(range.first.with_commas(), range.last.with_commas()) }
 
-fn between(low: Str, high: Str) -> Text {
-  if low == high { low } else { "{low}–{high}" }
+fn between(low: Str, high: Str, mark: Str = "") -> Text {
+  if low == high { low } else { "{low}{mark}–{high}" }
 }
 
 pub const headings: List<Text> = ["Need", "Supplier", "Order", "Each", "Total", "Overbuying saves"]
 
-// Returns a cell for each of `headings`.
-pub fn cells(sheet: QuoteSheet, row: Row) -> List<Text> {
+// Returns a cell for each of `headings`. In a range of totals, `mark` follows the lower one.
+pub fn cells(sheet: QuoteSheet, row: Row, mark: Str = "") -> List<Text> {
   quote = sheet.quotes[row.supplier]
   smallest = plan.suggested_order(quote, row.needs.first)
   largest = plan.suggested_order(quote, row.needs.last)
@@ -41,7 +41,7 @@ pub fn cells(sheet: QuoteSheet, row: Row) -> List<Text> {
     quote.supplier,
     order,
     unit_price(sheet, quote.breaks[smallest.tier].price),
-    between(money(sheet, smallest.cost), money(sheet, largest.cost)),
+    between(money(sheet, smallest.cost), money(sheet, largest.cost), mark),
     if row.is_overbuying() { "up to {money(sheet, row.most_saved)}" } else { "" },
   ]
 }
