@@ -2,10 +2,7 @@
 
 ## Open questions
 
-- **May an order go past a billion parts to ship free?** The ticket says that the limits on quantities
-  stay. I took that to mean the quantities that a buyer types or a quote gives, since a cap on orders
-  would break rule 3. So with no `stock`, a price of $0.000001, a fee of $9,000 and free shipping from
-  $5,000, the suggested order is about five billion parts.
+None.
 
 ## Rules that must always hold
 
@@ -23,7 +20,9 @@
 9. A split's total never falls as my need rises, and never rises when I allow more sellers.
 10. Shipping is dropped exactly when the parts of my order, or of one of my lines from that seller,
     come to `free_shipping_from` or more.
-11. Quotes without `free_shipping_from` get the same answers as they did before there was such a field.
+11. Quotes without `free_shipping_from` get the same answers as they did before there was such a field,
+    apart from what `-o` replaces, which names match, the legend's words for the dashed line and the
+    gray range, the counts on crossover labels, and the direction of totals.
 12. Saving a chart never destroys a file that isn't a picture.
 13. Names that differ only in case or in spacing, as README.md defines it, are one seller, who charges
     shipping once.
@@ -42,6 +41,7 @@
 - A plan may have any number of rows.
 - A row never mixes orders that pay a fee with orders that don't. If `shipping` is 0, none pays one, so
   reaching `free_shipping_from` doesn't begin a row.
+- An order may buy any amount of extra to ship free, even past a billion parts.
 - Where a lower price takes the parts back under `free_shipping_from`, the fee is charged again.
 - A price may rise at a later break, and is charged as quoted.
 - Quotes are refused for an unknown field, breaks that are out of order, too many decimals, a blank
