@@ -27,7 +27,10 @@ cat > close.json <<'END'
 ]}
 END
 
-"$PROGRAM" chart close.json --to 1000000 | grep -c 'all 40,000 crossovers' > /dev/null
+"$PROGRAM" chart close.json --to 1000000 -o close.svg
+grep -qF 'all 40,000 crossovers' close.svg
+counted=$(grep "class='crossover middle'" close.svg | tr -d , | awk -F+ '{ n += 1 + $2 } END { print n }')
+test "$counted" -eq 40000
 test "$("$PROGRAM" guide close.json --to 1000000 | grep -c Twenty-fives)" -eq 20000
 
 # The hundred suppliers again, each shipping free from a different amount, up to the largest.
