@@ -148,8 +148,6 @@ Only tested:
 - **The text of `guide` and `order`.** It's read back and compared with a model that tries every
   order, for needs up to 60 and prices up to four cents. The same model checks that rows aren't split
   without a reason. Larger amounts have examples.
-- **That quotes without `free_shipping_from` get the same text and picture as before that field,** by
-  the earlier examples and models. NOTES.md's rule 11 lists the exceptions.
 - **Grouping the quotes by seller,** and their order, by examples and by the model below. Which names
   match is tested on generated spellings.
 - **Which split wins a tie, and the text of `split`.** They're compared with a model that tries every
