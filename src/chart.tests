@@ -1,6 +1,7 @@
 import ./curve { Needs }
 import ./model { Market, plain_quote }
 import ./quotes { Quantity, Quote, max_quantity }
+import ./samples { near_and_far, tens_and_twenty_fives }
 import ./totals
 
 fn drawn(quotes: [Quote], first: Quantity, last: Quantity) -> Text {
@@ -26,11 +27,6 @@ fn coordinate(text: Str) -> F64 { text.to_float() else panic("that's a number") 
 fn heights(element: Str) -> List<F64> {
   outline = attribute(element, "d").replace(" ", "V")
   outline.split('V').list()[1..].map(step => coordinate(step.cut('H').0))
-}
-
-fn near_and_far() -> List<Quote> {
-  far = plain_quote("Far", [(1, 0.5), (100, 0.4)])
-  [plain_quote("Near", [(1, 1)]), Quote { ..far, shipping: 10, stock: 900 }]
 }
 
 test "the line takes each supplier's color in turn" {
@@ -85,11 +81,6 @@ test "free parts, the dearest parts and the narrowest ranges all have a place on
 
 fn captions(image: Str, class: Str) -> List<Text> {
   plotted(image, class).map(line => Text(line.trim_suffix("</text>").cut_last('>').1 else ""))
-}
-
-// These two trade places twice in every fifty.
-fn tens_and_twenty_fives() -> List<Quote> {
-  [10, 25].map(pack => Quote { ..plain_quote("Packs of {pack}", [(1, 1)]), pack })
 }
 
 test "each crossover is labeled with its first whole quantity, where the color changes" {

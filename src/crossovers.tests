@@ -1,9 +1,10 @@
 import ./curve { Needs }
 import ./model { plain_quote }
+import ./orders
 import ./picture { Picture, RandomRequest, Request, is_near }
 import ./quotes { Quote }
+import ./samples { tens_and_twenty_fives }
 import ./shapes { Point, Shape }
-import ./orders
 
 fn is_at(a: Point, b: Point) -> Bool { is_near(a.x, b.x) and is_near(a.y, b.y) }
 
@@ -115,8 +116,7 @@ test "the labels are true where a crowd of crossovers meets long stretches" (
   from: Thousands?,
 ) {
   var stock = crowd_end * 1_000
-  var quotes =
-    [10, 25].map(pack => Quote { ..plain_quote("Packs of {pack}", [(1, 1)]), pack, stock })
+  var quotes = tens_and_twenty_fives(stock)
   for i, more in later_stocks {
     stock += more * more * more * 10
     quotes.push(Quote { ..plain_quote("Later {i}", [(1, 2)]), stock })
@@ -128,10 +128,7 @@ test "the labels are true where a crowd of crossovers meets long stretches" (
 
 // The crowd's counts run to thousands, and a much shorter label comes last.
 test "the longest label is clear of the legend, wherever it is" {
-  packs = [10, 25].map(pack => {
-    Quote { ..plain_quote("Packs of {pack}", [(1, 1)]), pack, stock: 200_000 }
-  })
-
+  packs = tens_and_twenty_fives(stock: 200_000)
   later = [
     Quote { ..plain_quote("Later", [(1, 2)]), stock: 500_000 },
     plain_quote("Last", [(1, 3)]),

@@ -3,13 +3,12 @@ import json
 import server/scenarios { CommandResult, run_command }
 import ./model
 import ./quotes { Quote }
+import ./samples { microcontroller, regulator }
 import ./shapes
 import ./split_model { Basket, Bazaar }
 
-const example: Str = embed "../examples/regulator.json"
-
 fn with_tool(scene: fn()) {
-  scenarios.run(main, autostart: false, files: [("in.json", example)], scene)
+  scenarios.run(main, autostart: false, files: [("in.json", regulator)], scene)
 }
 
 test "order lists the suppliers from the cheapest" with scenarios {
@@ -24,7 +23,7 @@ test "order lists the suppliers from the cheapest" with scenarios {
     """
   with_tool(() => {
     expect run_command("order in.json 820") == CommandResult { stdout: expected }
-    expect run_command("order - 820", input: example) == CommandResult { stdout: expected }
+    expect run_command("order - 820", input: regulator) == CommandResult { stdout: expected }
   })
 }
 
@@ -42,7 +41,7 @@ test "bad input exits with 2" with scenarios {
   with_tool(() => {
     expect run_command("order x 1")
       == CommandResult { exit_code: 2, stderr: "pricebreak: \"x\": no such file or folder\n" }
-    expect run_command("order - 1", input: example.replace("2500,", "0,")) == CommandResult {
+    expect run_command("order - 1", input: regulator.replace("2500,", "0,")) == CommandResult {
       exit_code: 2,
       stderr: "pricebreak: -: \"quotes[3].pack\": must be 1 to 1000000000\n",
     }
@@ -52,7 +51,7 @@ test "bad input exits with 2" with scenarios {
 }
 
 test "every command refuses a seller whose quotes differ in shipping" with scenarios {
-  input = example.replace(`"pack": 2500,`, `"pack": 2500, "seller": "Northline",`)
+  input = regulator.replace(`"pack": 2500,`, `"pack": 2500, "seller": "Northline",`)
   command = each("order - 1", "guide - --to 9", "chart - --to 9")
   with_tool(() => {
     expect run_command(command, input) == CommandResult {
@@ -93,7 +92,7 @@ test "chart prints or saves the same picture, but never over the quotes" with sc
       stderr: "pricebreak: won't replace ./in.json, which isn't empty or a chart\n",
     }
 
-    expect scenarios.read_file("in.json") == example
+    expect scenarios.read_file("in.json") == regulator
     expect run_command("chart in.json --to 1000 -o missing/out.svg").exit_code == 3
     expect run_command("chart in.json --from 2 --to 1").exit_code == 2
   })
@@ -101,8 +100,8 @@ test "chart prints or saves the same picture, but never over the quotes" with sc
 
 test "quotes that come on standard input aren't lost to the chart" with scenarios {
   with_tool(() => {
-    expect run_command("chart - --to 1000 -o in.json", input: example).exit_code == 2
-    expect scenarios.read_file("in.json") == example
+    expect run_command("chart - --to 1000 -o in.json", input: regulator).exit_code == 2
+    expect scenarios.read_file("in.json") == regulator
   })
 }
 
@@ -129,10 +128,10 @@ test "a draft with a typo isn't lost to a chart of other quotes" with scenarios 
 
 // A filter in a pipe can change the quotes on their way in, so they needn't match what's on disk.
 test "a chart replaces only a picture or an empty file, however its quotes came in" with scenarios {
-  edited = example.replace("Northline", "Southline")
-  (source, input) = each(("in.json", ""), ("-", Text(example)), ("-", edited))
+  edited = regulator.replace("Northline", "Southline")
+  (source, input) = each(("in.json", ""), ("-", Text(regulator)), ("-", edited))
   (contents, is_kept) = each(
-    (Text(example), true),
+    (Text(regulator), true),
     (edited, true),
     ("<svg></svg>", false),
     (`{"part": "Bolt"}`, true),
@@ -181,7 +180,7 @@ test "saving a chart never destroys a file that isn't a picture" (
 }
 
 test "chart draws the range that was asked for, even past the end of the stock" with scenarios {
-  sheet = quotes.parse(example)
+  sheet = quotes.parse(regulator)
   expected = chart.draw(sheet, Plan(sheet.quotes, Needs { first: 7_600, last: 70_000 }))
   with_tool(() => {
     expect run_command("chart in.json --from 7600 --to 70000") == CommandResult { stdout: expected }
@@ -189,8 +188,6 @@ test "chart draws the range that was asked for, even past the end of the stock" 
     expect scenarios.read_file("out.svg") is none
   })
 }
-
-const microcontroller: Str = embed "../examples/microcontroller.json"
 
 const washer = """
   \{"part": "Washer", "currency": "€", "quotes": [

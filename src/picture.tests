@@ -7,6 +7,7 @@ import ./model { Market, plain_quote }
 import ./orders
 import ./plan { Plan }
 import ./quotes { Money, PriceBreak, Quantity, Quote, QuoteSheet, UnitPrice, max_quantity }
+import ./samples
 import ./shapes { Point, Shape }
 import ./split_line { SplitLine }
 import ./totals { SellerLimit }
@@ -123,19 +124,16 @@ pub fn Picture.expect_steps(self, corners: [Point], needs: Needs, cost_at: fn(Qu
   }
 }
 
-const regulator: Str = embed "../examples/regulator.json"
-
 fn request(quotes: [Quote], first: Quantity, last: Quantity) -> Request {
   Request { quotes, range: Needs { first, last } }
 }
 
 // Charts that have what generated ones seldom do.
 pub fn examples() -> List<Request> {
-  // It has four shaded ranges, nine crossovers, and an end to the stock.
-  sample = quotes.parse(regulator) catch _ { panic("the example is valid") }
+  regulator = samples.quotes_in(samples.regulator)
 
   // These trade places so often that the labels stand upright, and then don't all fit.
-  packs = [10, 25].map(pack => Quote { ..plain_quote("Packs of {pack}", [(1, 1)]), pack })
+  packs = samples.tens_and_twenty_fives()
 
   // There are more of these than listed colors, and each has its turn.
   relay = List.filled_by(12, n => {
@@ -143,13 +141,13 @@ pub fn examples() -> List<Request> {
   })
 
   // It pays to buy extra from some of these to ship free.
-  shipped = sample.quotes.map(quote => Quote { ..quote, free_shipping_from: 50 })
+  shipped = regulator.map(quote => Quote { ..quote, free_shipping_from: 50 })
 
   [
-    request(sample.quotes, 1, 100_000),
-    request(sample.quotes, 600, 15_000),
-    request(sample.quotes, 820, 820),
-    request(sample.quotes, 1, max_quantity),
+    request(regulator, 1, 100_000),
+    request(regulator, 600, 15_000),
+    request(regulator, 820, 820),
+    request(regulator, 1, max_quantity),
     request(packs, 1, 1_000),
     request(packs, 1, 5_000),
     request(packs, 1_000, 5_000),

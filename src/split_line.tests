@@ -1,6 +1,7 @@
 import ./model { plain_quote }
 import ./orders
 import ./picture { Picture, Request }
+import ./samples
 import ./split_model { Bazaar }
 import ./totals { SellerLimit }
 
@@ -72,9 +73,7 @@ test "the dashed line and the gray range match trying every split" (
   expect_true_line(drawn(bazaar.quotes(), first, split_model.max_need, limit), lowest, limit)
 }
 
-const microcontroller: Str = embed "../examples/microcontroller.json"
-
-fn example() -> List<Quote> { quotes.parse(microcontroller).quotes }
+fn microcontroller() -> List<Quote> { samples.quotes_in(samples.microcontroller) }
 
 fn expect_true_chart(listed: [Quote], first: Quantity, last: Quantity, limit: SellerLimit) {
   lowest =
@@ -84,7 +83,7 @@ fn expect_true_chart(listed: [Quote], first: Quantity, last: Quantity, limit: Se
 
 test "the dashed line is true where many needs share a pixel" {
   (first, last) = each((1, 20_000), (1, 600), (3_100, 3_100), (3_100, 7_200), (8_000, 9_500))
-  expect_true_chart(example(), first, last, each(1, 2, 3))
+  expect_true_chart(microcontroller(), first, last, each(1, 2, 3))
 }
 
 test "the cost axis makes room for a split that's far below or above the traced line" {
@@ -108,8 +107,8 @@ test "a split that pays for one need in thousands still shows" {
 }
 
 test "the crossovers, the shading and the table still describe single orders" {
-  plain = Request { quotes: example(), range: Needs { first: 1, last: 20_000 } }.picture()
-  shown = drawn(example(), 1, 20_000, 3)
+  plain = Request { quotes: microcontroller(), range: Needs { first: 1, last: 20_000 } }.picture()
+  shown = drawn(microcontroller(), 1, 20_000, 3)
   for class in ["cell", "crossover middle", "overbuy", "saving", "best", "supplier"] {
     expect shown.all(class).size > 0
     expect shown.all(class).map(shape => shape.text) == plain.all(class).map(shape => shape.text)
