@@ -1,7 +1,6 @@
-import ./curve { Needs }
 import ./model { plain_quote }
 import ./orders
-import ./picture { Picture, RandomRequest, Request, is_near }
+import ./picture { Picture, RandomRequest, is_near }
 import ./quotes { Quote }
 import ./samples { tens_and_twenty_fives }
 import ./shapes { Point, Shape }
@@ -122,8 +121,7 @@ test "the labels are true where a crowd of crossovers meets long stretches" (
     quotes.push(Quote { ..plain_quote("Later {i}", [(1, 2)]), stock })
   }
 
-  range = Needs { first: (from else 0) * 100 + 1, last: stock }
-  expect_true_labels(Request { quotes, range }.picture())
+  expect_true_labels(picture.of(quotes, (from else 0) * 100 + 1, stock))
 }
 
 // The crowd's counts run to thousands, and a much shorter label comes last.
@@ -133,23 +131,21 @@ test "the longest label is clear of the legend, wherever it is" {
     Quote { ..plain_quote("Later", [(1, 2)]), stock: 500_000 },
     plain_quote("Last", [(1, 3)]),
   ]
-  shown = Request { quotes: packs + later, range: Needs { first: 1, last: 900_000 } }.picture()
+  shown = picture.of(packs + later, 1, 900_000)
   expect_true_labels(shown)
   expect shown.all("crossover middle").any(caption => read_label(caption).1 >= 1_000)
 }
 
 test "the crossover after which reels win for good is labeled, though a crowd comes before it" {
   reel = Quote { ..plain_quote("Reel", [(1, 0.097)]), pack: 1_000 }
-  range = Needs { first: 1, last: 1_000_000 }
-  shown = Request { quotes: [plain_quote("Tape", [(1, 0.10)]), reel], range }.picture()
+  shown = picture.of([plain_quote("Tape", [(1, 0.10)]), reel], 1, 1_000_000)
   expect shown.all("crossover middle").last()?.text == "32,011"
 }
 
 test "three of the reel's labels in a row say that tape takes over between them" {
   reel = Quote { ..plain_quote("Reel", [(1, 0.1)]), pack: 2_500 }
-  range = Needs { first: 1, last: 100_000 }
-  shown = Request { quotes: [plain_quote("Tape", [(1, 0.103)]), reel], range }.picture()
-  expect shown.all("crossover middle").map(caption => caption.text).join("|")
+  shown = picture.of([plain_quote("Tape", [(1, 0.103)]), reel], 1, 100_000)
+  expect shown.texts("crossover middle").join("|")
     == "2,428|2,501|4,855 +1|7,282 +1|9,709 +2|12,501 +2|16,991 +3|21,845 +5|29,127 +6|37,501 +8|48,544 +10|62,501 +13|80,001 +3"
 
   note = "There&#39;s no room above for all 67 crossovers. +N counts those left out after a label. Each begins a row here."

@@ -2,9 +2,9 @@
 import json
 import server/scenarios { CommandResult, run_command }
 import ./model
+import ./picture { Picture }
 import ./quotes { Quote }
 import ./samples { microcontroller, regulator }
-import ./shapes
 import ./split_model { Basket, Bazaar }
 
 fn with_tool(scene: fn()) {
@@ -399,17 +399,9 @@ test "split refuses a need above a million, no sellers, and mixed shipping" with
   })
 }
 
-// Returns the legend's entries for the dashed line and the gray range.
-fn split_and_gray_entries(image: Str) -> List<Text> {
-  drawn = shapes.read_shapes(image)
-  var entries = List<Text>()
-  for i, shape in drawn {
-    if shape.class == "legend" and ["split", "unfilled"].has(drawn[i - 1].class) {
-      entries.push(shape.text)
-    }
-  }
-
-  entries
+// Reads the chart that was drawn of these quotes.
+fn read_chart(image: Str?, input: Str, first: Quantity, last: Quantity) -> Picture {
+  picture.read_svg(image else panic("there's a chart"), quotes.parse(input), Needs { first, last })
 }
 
 test "the legend says what can't fill the gray range, and names a limit on sellers" with scenarios {
@@ -434,7 +426,8 @@ test "the legend says what can't fill the gray range, and names a limit on selle
     scenarios.write_file("chart.svg", "<svg xmlns='http://www.w3.org/2000/svg'></svg>\n")
     expect run_command("chart - --to 20000{flags} -o chart.svg", input: microcontroller)
       == CommandResult {}
-    expect split_and_gray_entries(scenarios.read_file("chart.svg") else "").join("|") == entries
+    shown = read_chart(scenarios.read_file("chart.svg"), microcontroller, 1, 20_000)
+    expect shown.legend_for(["split", "unfilled"]).join("|") == entries
   })
 }
 
@@ -475,10 +468,11 @@ test "whatever the legend says can't be bought, can't" (bazaar: Bazaar, buying: 
   with_tool(() => {
     input = json.encode(QuoteSheet { part: "Bolt", quotes: listed })
     drawn = run_command("chart - --to {last}{flags}", input)
+    shown = read_chart(drawn.stdout, input, 1, last)
     var expected = List<Text>()
-    if drawn.stdout.contains("class='split'") { expected.push(dashed) }
+    if shown.all("split").size > 0 { expected.push(dashed) }
     if first is some(need) { expected.push(gray.replace("#", "{need}")) }
-    expect drawn.exit_code == 0 and split_and_gray_entries(drawn.stdout) == expected
+    expect drawn.exit_code == 0 and shown.legend_for(["split", "unfilled"]) == expected
   })
 }
 
@@ -487,7 +481,7 @@ test "chart --split is drawn if any allowed split fills --from" with scenarios {
     expect run_command("chart - --from 115 --to 200", input: washer).exit_code == 1
     expect run_command("chart - --from 115 --to 200 --split -o out.svg", input: washer)
       == CommandResult {}
-    expect scenarios.read_file("out.svg")?.contains(">Split order<") == true
+    expect read_chart(scenarios.read_file("out.svg"), washer, 115, 200).legend.has("Split order")
     expect run_command("chart - --from 116 --to 200 --split", input: washer) == CommandResult {
       exit_code: 1,
       stderr: "pricebreak: no split has the stock to fill a need of 116\n",
@@ -665,7 +659,8 @@ test "only a chart with a right-to-left sign has a mark of direction in its tota
     """
   with_tool(() => {
     expect run_command("chart - --to 100 -o chart.svg", input) == CommandResult {}
-    expect scenarios.read_file("chart.svg")?.contains(">{sign}2.45{mark}–{sign}7.20<") == true
+    shown = read_chart(scenarios.read_file("chart.svg"), input, 1, 100)
+    expect shown.texts("cell").has("{sign}2.45{mark}–{sign}7.20")
     expect run_command("guide - --to 100", input).stdout.contains(" {sign}2.45–{sign}7.20\n")
   })
 }

@@ -1,6 +1,9 @@
-// Draws a chart and reads it as a buyer would: costs from the labels on the axis, and suppliers
-// from the legend. Tests compare that with the proved functions. Nothing here uses the plot's own
-// scales or the palette, so a slip in those can't cancel out.
+// The one way that tests read a chart. `picture.of` and `Request.picture` draw one and read it, and
+// `picture.read_svg` reads one that the command wrote.
+//
+// It's read as a buyer would: costs from the labels on the axis, and suppliers from the legend.
+// Tests compare that with the proved functions. Nothing here uses the plot's own scales or the
+// palette, so a slip in those can't cancel out.
 import ./chart
 import ./curve { Needs }
 import ./model { Market, plain_quote }
@@ -13,7 +16,12 @@ import ./split_line { SplitLine }
 import ./totals { SellerLimit }
 
 // With `sellers`, the chart has a line for splits among that many.
-pub data Request { quotes: List<Quote>, range: Needs, sellers: SellerLimit? = none }
+pub data Request {
+  part: Text = "Bolt",
+  quotes: List<Quote>,
+  range: Needs,
+  sellers: SellerLimit? = none,
+}
 
 // A grid line, and the quantity or the cents that its label gives.
 pub data Tick { value: Int, place: F64 }
@@ -21,8 +29,9 @@ pub data Tick { value: Int, place: F64 }
 pub data Picture {
   quotes: List<Quote>,
   range: Needs,
-  shapes: List<Shape>,  // all but the legend
-  legend: Map<Text, Shape>,
+  source: Text,              // the SVG itself, for what isn't a shape
+  shapes: List<Shape>,       // all but the legend's samples
+  legend: Map<Text, Shape>,  // each label's sample
   area: Shape,
   cost_ticks: List<Tick>,
 }
@@ -33,27 +42,36 @@ pub fn Request.picture(self) -> Picture {
     SplitLine(@quotes, plan, totals.lowest(quotes.sellers(@quotes), limit, @range.last), limit)
   })
 
-  image = chart.draw(QuoteSheet { part: "Bolt", quotes: @quotes }, plan, splits)
+  sheet = QuoteSheet { part: @part, quotes: @quotes }
+  read_svg(chart.draw(sheet, plan, splits), sheet, @range)
+}
+
+pub fn of(quotes: [Quote], first: Quantity, last: Quantity) -> Picture {
+  request(quotes, first, last).picture()
+}
+
+// `sheet` and `range` are what the chart should be of.
+pub fn read_svg(source: Str, sheet: QuoteSheet, range: Needs) -> Picture {
   var others = List<Shape>(), legend = Map<Text, Shape>()
-  for shape in shapes.read_shapes(image) {
+  for shape in shapes.read_shapes(source) {
     if shape.class == "legend" {
       sample = others.pop() else panic("a sample comes before its label")
       expect 0.0 < shape.left() - sample.right() < 15.0 and is_beside(shape, sample.middle().y)
       expect not legend.has(shape.text)
       legend[shape.text] = sample
-    } else {
-      others.push(shape)
     }
+
+    others.push(shape)
   }
 
   area = others.first_where(shape => shape.class == "area") else panic("there's a plot")
   levels = others.filter(shape => shape.class == "grid" and shape.top() == shape.bottom())
   cost_ticks = others.filter(shape => shape.class == "quiet end").map(label => {
     level = levels.first_where(line => is_beside(label, line.top())) else panic("it has a line")
-    Tick { value: cents(label.text), place: level.top() }
+    Tick { value: cents(label.text, sheet.currency), place: level.top() }
   })
 
-  Picture { quotes: @quotes, range: @range, shapes: others, legend, area, cost_ticks }
+  Picture { quotes: sheet.quotes, range, source, shapes: others, legend, area, cost_ticks }
 }
 
 // A text's anchor is at its foot, a little under its middle.
@@ -61,13 +79,21 @@ pub fn is_beside(text: Shape, y: F64) -> Bool { 2.0 < text.top() - y < 6.0 }
 
 pub fn whole(text: Str) -> Int { text.replace(",", "").to_int() else panic("that's a number") }
 
-pub fn cents(text: Str) -> Int {
-  expect text.starts_with("$") and text.cut('.').1?.size == 2
-  whole(text[1..].replace(".", ""))
+pub fn cents(text: Str, sign: Str = "$") -> Int {
+  amount = text.strip_prefix(sign) else panic("an amount has its sign")
+  expect amount.cut('.').1?.size == 2
+  whole(amount.replace(".", ""))
 }
 
 pub fn Picture.all(self, class: Str) -> List<Shape> {
   @shapes.filter(shape => shape.class == class)
+}
+
+pub fn Picture.texts(self, class: Str) -> List<Text> { @all(class).map(shape => shape.text) }
+
+// Returns the legend's labels for samples of these classes, in order.
+pub fn Picture.legend_for(self, classes: [Str]) -> List<Text> {
+  @legend.filter_map((label, sample) => if classes.has(sample.class) { label } else { none })
 }
 
 // Where a need begins. The plot runs from the first need to the end of the last, logarithmically.

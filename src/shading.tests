@@ -1,6 +1,6 @@
 import ./curve { Needs }
 import ./model { plain_quote }
-import ./picture { Picture, RandomRequest, Request, is_near }
+import ./picture { Picture, RandomRequest, is_near }
 import ./quotes { Quote }
 import ./shapes { Shape }
 import ./orders
@@ -73,10 +73,7 @@ fn expect_true_shading(shown: Picture) {
 
 fn expect_true_shortage(shown: Picture, unfilled: Needs?) {
   bands = shown.all("unfilled")
-  labels = shown.legend.filter_map((label, sample) => {
-    if sample.class == "unfilled" { label } else { none }
-  })
-
+  labels = shown.legend_for(["unfilled"])
   if unfilled is some(needs) {
     expect bands.size == 1
       and labels == ["No single quote fills {needs.first.with_commas()} or more"]
@@ -109,7 +106,7 @@ test "a single need at the very end of a wide range is still shaded" {
     stock: 999_998,
   })
 
-  shown = Request { quotes: [quote], range: Needs { first: 1, last: 999_999 } }.picture()
+  shown = picture.of([quote], 1, 999_999)
   expect shown.all("overbuy").size + shown.all("unfilled").size == 1
   expect_true_shading(shown)
 }

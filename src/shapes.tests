@@ -1,5 +1,6 @@
-// Reads an SVG back into the shapes that a viewer would show, with each group's position and colors
-// applied. It knows only the parts of SVG that a chart uses, and calls none of the program's code.
+// The parser under picture.tests, which is where tests get their shapes. It reads an SVG into what
+// a viewer would show, with each group's position and colors applied. It knows only the parts of
+// SVG that a chart uses, and calls none of the program's code.
 
 pub data Point { x: F64, y: F64 }
 

@@ -107,11 +107,11 @@ test "a split that pays for one need in thousands still shows" {
 }
 
 test "the crossovers, the shading and the table still describe single orders" {
-  plain = Request { quotes: microcontroller(), range: Needs { first: 1, last: 20_000 } }.picture()
+  plain = picture.of(microcontroller(), 1, 20_000)
   shown = drawn(microcontroller(), 1, 20_000, 3)
   for class in ["cell", "crossover middle", "overbuy", "saving", "best", "supplier"] {
     expect shown.all(class).size > 0
-    expect shown.all(class).map(shape => shape.text) == plain.all(class).map(shape => shape.text)
+    expect shown.texts(class) == plain.texts(class)
   }
 
   lines = shown.all("best")
@@ -123,6 +123,5 @@ test "the crossovers, the shading and the table still describe single orders" {
 
 test "a split that never pays leaves the chart as it was" {
   listed = [plain_quote("Only", [(1, 1), (100, 0.5)])]
-  expect drawn(listed, 1, 500, 1)
-    == Request { quotes: listed, range: Needs { first: 1, last: 500 } }.picture()
+  expect drawn(listed, 1, 500, 1) == picture.of(listed, 1, 500)
 }

@@ -1,9 +1,7 @@
 // The layout goes by `text_width`, which is an estimate. These tests go by the font's real widths.
-import ./chart
 import ./curve { Needs }
 import ./model { plain_quote }
-import ./plan { Plan }
-import ./quotes { QuoteSheet }
+import ./picture { Request }
 import ./shapes { Shape }
 
 // Helvetica's and Arial's widths from the space to the tilde, in thousandths of the font's size.
@@ -36,9 +34,9 @@ fn end_of(words: Shape) -> F64 {
 
 fn expect_room_for(part: Str, supplier: Str) {
   quotes = [plain_quote(supplier, [(1, 1)]), plain_quote("Next in line", [(10, 0.5)])]
-  plan = Plan(quotes, Needs { first: 1, last: 100 })
-  drawn = shapes.read_shapes(chart.draw(QuoteSheet { part, quotes }, plan))
-  paper = drawn.first_where(shape => shape.class == "paper") else panic("there's a page")
+  shown = Request { part, quotes, range: Needs { first: 1, last: 100 } }.picture()
+  drawn = shown.shapes + shown.legend.values()
+  paper = shown.all("paper")[0]
   for words in drawn.filter(shape => ["title", "legend", "heading", "cell"].has(shape.class)) {
     neighbors = drawn.filter(other => {
       other.left() > words.left() and (other.middle().y - words.top()).abs() < 8.0
