@@ -2,7 +2,7 @@ import ./model { plain_quote }
 import ./orders
 import ./picture { Picture, RandomRequest, is_near }
 import ./quotes { Quote }
-import ./samples { tens_and_twenty_fives }
+import ./samples { near_and_far, tens_and_twenty_fives }
 import ./shapes { Point, Shape }
 
 fn is_at(a: Point, b: Point) -> Bool { is_near(a.x, b.x) and is_near(a.y, b.y) }
@@ -134,6 +134,26 @@ test "the longest label is clear of the legend, wherever it is" {
   shown = picture.of(packs + later, 1, 900_000)
   expect_true_labels(shown)
   expect shown.all("crossover middle").any(caption => read_label(caption).1 >= 1_000)
+}
+
+// The tests above compare the labels with the traced line. The rest have answers worked by hand.
+test "each crossover is labeled with its first whole quantity, where the color changes" {
+  shown = picture.of(near_and_far(), 1, 1_000)
+  expect shown.texts("crossover middle") == ["21", "901"]
+  starts = shown.all("best")[1..].map(line => line.points[0].x)
+  expect shown.all("crossing").map(dot => dot.points[0].x) == starts
+}
+
+test "many labels stand upright before any is left out" {
+  few = picture.of(tens_and_twenty_fives(), 1, 100)
+  expect few.texts("crossover middle") == ["21", "26", "71", "76"]
+  expect not few.shapes.any(shape => shape.is_upright)
+
+  many = picture.of(tens_and_twenty_fives(), 1, 1_000).all("crossover middle")
+  expect many.size == 40 and many.all(caption => caption.is_upright)
+
+  crowded = picture.of(tens_and_twenty_fives(), 1, 10_000).texts("crossover middle")
+  expect crowded[..2] == ["21", "26"] and 20 < crowded.size < 50
 }
 
 test "the crossover after which reels win for good is labeled, though a crowd comes before it" {

@@ -1,4 +1,5 @@
 import ./picture { Picture, RandomRequest, is_beside }
+import ./samples { near_and_far, tens_and_twenty_fives }
 
 // reports.tests checks what the cells say. This checks that each is where a reader looks for it.
 fn expect_true_table(shown: Picture) {
@@ -36,4 +37,26 @@ test "the table has each row under its headings, in its supplier's color, and sh
 
 test "the table is true for any quotes" (request: RandomRequest) {
   if request.picture() is some(shown) { expect_true_table(shown) }
+}
+
+// The tests above compare the table with the plan. The rest have answers worked by hand.
+test "the table under the plot gives the order for each range" {
+  shown = picture.of(near_and_far(), 1, 900)
+  expect shown.texts("cell").join("|")
+    == [
+      "1–20|Near|1–20|$1.00|$1.00–$20.00",
+      "21–80|Far|21–80|$0.50|$20.50–$50.00",
+      "81–99|Far|100|$0.40|$50.00|up to $9.50",
+      "100–900|Far|100–900|$0.40|$50.00–$370.00",
+    ].join("|")
+  expect not shown.shapes.any(shape => shape.text.contains("no room"))
+}
+
+test "crossovers that don't fit above the plot are all in the table" {
+  shown = picture.of(tens_and_twenty_fives(), 1, 10_000)
+  expect shown.texts("quiet").any(note => note.contains("all 400 crossovers"))
+  firsts = Set.of(shown.texts("cell").map(cell => Text(cell.cut_text("–").0)))
+  for start in 0..10_000 by 50 {
+    expect firsts.has((start + 21).with_commas()) and firsts.has((start + 26).with_commas())
+  }
 }

@@ -1,4 +1,7 @@
+import ./model { Market, plain_quote }
 import ./picture { Picture, RandomRequest, is_near }
+import ./quotes { Quote, max_quantity }
+import ./samples { near_and_far }
 
 fn expect_true_axes(shown: Picture) {
   labels = shown.all("quiet middle")
@@ -27,6 +30,18 @@ test "the axes are labeled with true quantities and costs" {
 
 test "the axes are true for any quotes" (request: RandomRequest) {
   if request.picture() is some(shown) { expect_true_axes(shown) }
+}
+
+test "free parts, the dearest parts and the narrowest ranges all have a place on the axes" {
+  quote = Quote {
+    ..plain_quote("A", [(1, each(0, 0.000001, 10_000_000))]),
+    pack: each(1, 999_999_999),
+  }
+
+  (first, last) = each((1, 1), (1, max_quantity), (max_quantity, max_quantity))
+  shown = picture.of([quote], first, last)
+  expect not shown.source.contains("NaN") and not shown.source.contains("inf")
+  expect shown.all("best")[0].points.all(point => 100.0 < point.y < 700.0)
 }
 
 fn expect_true_thin_lines(shown: Picture) {
@@ -77,4 +92,18 @@ test "the thick line shows the best cost without a gap, in the cheapest supplier
 
 test "the thick line is true for any quotes" (request: RandomRequest) {
   if request.picture() is some(shown) { expect_true_thick_line(shown) }
+}
+
+// The tests above take colors from the legend, and this one ties them to the palette.
+test "the line takes each supplier's color in turn" {
+  lines = picture.of(near_and_far(), 1, 1_000).all("best")
+  expect lines.map(line => line.stroke) == [0, 1, 0].map(n => supplier_color(n))
+}
+
+// The tests above allow for rounding, and this one doesn't.
+test "the drawn line never falls" (market: Market) {
+  quotes = market.quotes()
+  if model.lowest_cents(quotes, 1) is none { return }
+  corners = picture.of(quotes, 1, model.max_need).all("best").flat_map(line => line.points)
+  expect corners.size > 0 and corners.map(corner => -corner.y).is_sorted()
 }

@@ -1,9 +1,10 @@
 import ./curve { Needs }
 import ./model { plain_quote }
+import ./orders
 import ./picture { Picture, RandomRequest, is_near }
 import ./quotes { Quote }
+import ./samples { near_and_far }
 import ./shapes { Shape }
-import ./orders
 
 // A band fills the plot's height over its needs, and is widened to a pixel if they take less.
 fn expect_band(shown: Picture, band: Shape, needs: Needs) {
@@ -89,6 +90,30 @@ test "every range where overbuying pays is shaded, and every unfilled need is gr
 
 test "the shading is true for any quotes" (request: RandomRequest) {
   if request.picture() is some(shown) { expect_true_shading(shown) }
+}
+
+// The tests above compare the picture with the plan. The next ones have answers worked by hand.
+test "the band runs from the first need where overbuying pays to the price break" {
+  shown = picture.of(near_and_far(), 1, 999)
+  [band] = shown.all("overbuy") else panic("there's one band")
+  expect (band.left() - shown.x(81)).abs() < 0.2 and (band.right() - shown.x(100)).abs() < 0.2
+  expect shown.shapes.any(shape => shape.text == "Buy 100") and shown.all("saving").size == 1
+}
+
+test "nothing is shaded where there's no discount" {
+  shown = picture.of(near_and_far(), 1, 80)
+  expect shown.all("overbuy").is_empty() and not shown.legend.has("Overbuying pays")
+}
+
+test "needs that nobody can fill are marked" {
+  shown = picture.of(near_and_far()[1..], 1, 1_000)
+  expect shown.all("unfilled").size == 1 and shown.legend.has("No single quote fills 901 or more")
+  expect picture.of(near_and_far(), 1, 1_000).all("unfilled").is_empty()
+}
+
+test "a large saving fits in the plot" {
+  shown = picture.of([plain_quote("A", [(1, 1), (100, 0.05)])], 1, 100)
+  expect shown.all("saving")[0].top() > shown.area.top()
 }
 
 test "the example's four bands are at the needs that its table gives" {

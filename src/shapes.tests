@@ -11,6 +11,8 @@ pub data Shape {
   text: Text,
   fill: Text,
   stroke: Text,
+  dashes: Text,
+  is_upright: Bool,
   is_clipped: Bool,
 }
 
@@ -80,7 +82,9 @@ pub fn read_shapes(image: Str) -> List<Shape> {
       points,
       text: (after else "").trim(),
       fill: group.fill,
-      stroke: group.stroke,
+      stroke: attribute(tag, "stroke") else group.stroke,
+      dashes: attribute(tag, "stroke-dasharray") else "",
+      is_upright: group.is_upright,
       is_clipped: group.is_clipped,
     })
   }
@@ -129,7 +133,7 @@ fn point_at(tag: Str, x: Str, y: Str) -> Point {
 
 fn attribute(tag: Str, name: Str) -> Text? { (try tag.cut_text(" {name}='").1).cut('\'').0 }
 
-fn number(text: Str) -> F64 { text.to_float() else panic("that's a number") }
+pub fn number(text: Str) -> F64 { text.to_float() else panic("that's a number") }
 
 test "a shape takes its place and its color from the groups around it" {
   image = """

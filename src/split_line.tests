@@ -125,3 +125,11 @@ test "a split that never pays leaves the chart as it was" {
   listed = [plain_quote("Only", [(1, 1), (100, 0.5)])]
   expect drawn(listed, 1, 500, 1) == picture.of(listed, 1, 500)
 }
+
+test "the split's line and its sample in the legend are dashed, and nothing else is" {
+  shown = drawn(samples.near_and_far(), 1, 1_000, 2)
+  dashed = (shown.shapes + shown.legend.values()).filter(shape => shape.class == "split")
+  expect dashed.size == 2 and dashed.all(line => line.stroke == "#000" and line.dashes == "6 4")
+  expect shown.source.count("dash") == 2
+  expect not picture.of(samples.near_and_far(), 1, 1_000).source.contains("dash")
+}
