@@ -7,8 +7,26 @@ import ./quotes { Quote }
 import ./samples { microcontroller, regulator }
 import ./split_model { Basket, Bazaar }
 
+// Gives the scene a machine that has the regulator's quotes in in.json.
 fn with_tool(scene: fn()) {
   scenarios.run(main, autostart: false, files: [("in.json", regulator)], scene)
+}
+
+// Runs one command on a machine of its own.
+fn run_tool(arguments: Str, input: Str = "") -> CommandResult {
+  var ended = CommandResult {}
+  with_tool(() => { ended = run_command(arguments, input) })
+  ended
+}
+
+fn printed(stdout: Str) -> CommandResult { CommandResult { stdout } }
+
+fn out_of_stock(message: Str) -> CommandResult {
+  CommandResult { exit_code: 1, stderr: "pricebreak: {message}\n" }
+}
+
+fn bad_input(message: Str) -> CommandResult {
+  CommandResult { exit_code: 2, stderr: "pricebreak: {message}\n" }
 }
 
 test "order lists the suppliers from the cheapest" with scenarios {
@@ -21,44 +39,29 @@ test "order lists the suppliers from the cheapest" with scenarios {
     Bench Bits doesn't have enough stock.
 
     """
-  with_tool(() => {
-    expect run_command("order in.json 820") == CommandResult { stdout: expected }
-    expect run_command("order - 820", input: regulator) == CommandResult { stdout: expected }
-  })
+  expect run_tool("order in.json 820") == printed(expected)
+  expect run_tool("order - 820", regulator) == printed(expected)
 }
 
 test "a need that nobody can fill exits with 1" with scenarios {
-  with_tool(() => {
-    expect run_command("order in.json 60000").exit_code == 0
-    expect run_command("order in.json 60001") == CommandResult {
-      exit_code: 1,
-      stderr: "pricebreak: no supplier has the stock to fill a need of 60,001\n",
-    }
-  })
+  expect run_tool("order in.json 60000").exit_code == 0
+  expect run_tool("order in.json 60001")
+    == out_of_stock("no supplier has the stock to fill a need of 60,001")
 }
 
 test "bad input exits with 2" with scenarios {
-  with_tool(() => {
-    expect run_command("order x 1")
-      == CommandResult { exit_code: 2, stderr: "pricebreak: \"x\": no such file or folder\n" }
-    expect run_command("order - 1", input: regulator.replace("2500,", "0,")) == CommandResult {
-      exit_code: 2,
-      stderr: "pricebreak: -: \"quotes[3].pack\": must be 1 to 1000000000\n",
-    }
+  expect run_tool("order x 1") == bad_input("\"x\": no such file or folder")
+  expect run_tool("order - 1", regulator.replace("2500,", "0,"))
+    == bad_input("-: \"quotes[3].pack\": must be 1 to 1000000000")
 
-    expect run_command("order in.json {each("0", "1000000001", "1.5")}").exit_code == 2
-  })
+  expect run_tool("order in.json {each("0", "1000000001", "1.5")}").exit_code == 2
 }
 
 test "every command refuses a seller whose quotes differ in shipping" with scenarios {
   input = regulator.replace(`"pack": 2500,`, `"pack": 2500, "seller": "Northline",`)
   command = each("order - 1", "guide - --to 9", "chart - --to 9")
-  with_tool(() => {
-    expect run_command(command, input) == CommandResult {
-      exit_code: 2,
-      stderr: "pricebreak: -: the quotes from Northline ship together, but their shipping differs\n",
-    }
-  })
+  expect run_tool(command, input)
+    == bad_input("-: the quotes from Northline ship together, but their shipping differs")
 }
 
 test "guide lists the order for each need, and where the stock ends" with scenarios {
@@ -72,20 +75,17 @@ test "guide lists the order for each need, and where the stock ends" with scenar
     No supplier has the stock for 60,001 or more.
 
     """
-  with_tool(() => {
-    expect run_command("guide in.json --from 7600 --to 70000") == CommandResult { stdout: expected }
-    expect run_command("guide in.json --from 60001 --to 70000").exit_code == 1
-    expect run_command("guide in.json --from 2 --to 1")
-      == CommandResult { exit_code: 2, stderr: "pricebreak: --from is above --to (see --help)\n" }
-  })
+  expect run_tool("guide in.json --from 7600 --to 70000") == printed(expected)
+  expect run_tool("guide in.json --from 60001 --to 70000").exit_code == 1
+  expect run_tool("guide in.json --from 2 --to 1") == bad_input("--from is above --to (see --help)")
 }
 
 test "chart prints or saves the same picture, but never over the quotes" with scenarios {
   with_tool(() => {
-    printed = run_command("chart in.json --to 1000")
-    expect printed.exit_code == 0 and printed.stdout.starts_with("<svg ")
+    drawn = run_command("chart in.json --to 1000")
+    expect drawn.exit_code == 0 and drawn.stdout.starts_with("<svg ")
     expect run_command("chart in.json --to 1000 -o out.svg") == CommandResult {}
-    expect scenarios.read_file("out.svg") == printed.stdout
+    expect scenarios.read_file("out.svg") == drawn.stdout
 
     expect run_command("chart in.json --to 1000 -o ./in.json") == CommandResult {
       exit_code: 2,
@@ -199,12 +199,6 @@ const washer = """
   ]}
   """
 
-fn expect_split(input: Str, arguments: Str, stdout: Str) {
-  with_tool(() => {
-    expect run_command("split - {arguments}", input) == CommandResult { stdout }
-  })
-}
-
 test "split takes a reel, makes up the rest in cut tape, and empties a cheap stock" with scenarios {
   expected = """
     STM32G071 LQFP48: 3,100 needed
@@ -216,7 +210,7 @@ test "split takes a reel, makes up the rest in cut tape, and empties a cheap sto
     Splitting saves $3,610.20 against Mouser reel alone.
 
     """
-  expect_split(microcontroller, "3100", expected)
+  expect run_tool("split - 3100", microcontroller) == printed(expected)
 }
 
 test "split keeps to a limit on sellers" with scenarios {
@@ -229,7 +223,7 @@ test "split keeps to a limit on sellers" with scenarios {
     Splitting saves $3,254.00 against Mouser reel alone.
 
     """
-  expect_split(microcontroller, "3100 --sellers 1", expected)
+  expect run_tool("split - 3100 --sellers 1", microcontroller) == printed(expected)
 }
 
 test "split fills a need that no single quote can" with scenarios {
@@ -243,7 +237,7 @@ test "split fills a need that no single quote can" with scenarios {
     No single quote can fill this need.
 
     """
-  expect_split(microcontroller, "8000", expected)
+  expect run_tool("split - 8000", microcontroller) == printed(expected)
 }
 
 test "split suggests a single order that costs as little" with scenarios {
@@ -262,7 +256,7 @@ test "split suggests a single order that costs as little" with scenarios {
     Splitting saves nothing.
 
     """
-  expect_split(input, "100", expected)
+  expect run_tool("split - 100", input) == printed(expected)
 }
 
 test "split rounds each line, groups them by seller, and takes least from the last" with scenarios {
@@ -276,7 +270,7 @@ test "split rounds each line, groups them by seller, and takes least from the la
     No single quote can fill this need.
 
     """
-  expect_split(washer, "100", expected)
+  expect run_tool("split - 100", washer) == printed(expected)
 }
 
 test "split covers a million parts, with extra to reach a discount" with scenarios {
@@ -297,7 +291,7 @@ test "split covers a million parts, with extra to reach a discount" with scenari
     No single quote can fill this need.
 
     """
-  expect_split(input, "1000000", expected)
+  expect run_tool("split - 1000000", input) == printed(expected)
 }
 
 // Returns quotes of ten relays with $8 shipping, given each one's supplier, seller and price.
@@ -320,7 +314,7 @@ test "a seller that's pasted with a no-break space charges shipping once" with s
     No single quote can fill this need.
 
     """
-  expect_split(input, "20", expected)
+  expect run_tool("split - 20", input) == printed(expected)
 }
 
 test "a seller's spacing is ignored, a missing space isn't, and names print as typed"
@@ -344,7 +338,7 @@ test "a seller's spacing is ignored, a missing space isn't, and names print as t
     No single quote can fill this need.
 
     """
-  expect_split(input, "50", expected)
+  expect run_tool("split - 50", input) == printed(expected)
 }
 
 test "two suppliers that differ only in spacing are refused" with scenarios {
@@ -354,28 +348,17 @@ test "two suppliers that differ only in spacing are refused" with scenarios {
       \{"supplier": "Harbor \u{a0}Parts", "breaks": [\{"quantity": 1, "price": 0.9}]}
     ]}
     """
-  with_tool(() => {
-    expect run_command("order - 10", input) == CommandResult {
-      exit_code: 2,
-      stderr: "pricebreak: -: \"quotes\": can't name a supplier twice\n",
-    }
-  })
+  expect run_tool("order - 10", input) == bad_input("-: \"quotes\": can't name a supplier twice")
 }
 
 test "a need that no allowed split covers exits with 1" with scenarios {
-  with_tool(() => {
-    expect run_command("split - 115", input: washer).exit_code == 0
-    expect run_command("split - 116", input: washer) == CommandResult {
-      exit_code: 1,
-      stderr: "pricebreak: no split has the stock to fill a need of 116\n",
-    }
+  expect run_tool("split - 115", washer).exit_code == 0
+  expect run_tool("split - 116", washer)
+    == out_of_stock("no split has the stock to fill a need of 116")
 
-    expect run_command("split - 70 --sellers 1", input: washer).exit_code == 0
-    expect run_command("split - 71 --sellers 1", input: washer) == CommandResult {
-      exit_code: 1,
-      stderr: "pricebreak: no split among at most 1 seller has the stock to fill a need of 71\n",
-    }
-  })
+  expect run_tool("split - 70 --sellers 1", washer).exit_code == 0
+  expect run_tool("split - 71 --sellers 1", washer)
+    == out_of_stock("no split among at most 1 seller has the stock to fill a need of 71")
 }
 
 test "split refuses a need above a million, no sellers, and mixed shipping" with scenarios {
@@ -387,16 +370,13 @@ test "split refuses a need above a million, no sellers, and mixed shipping" with
        "breaks": [\{"quantity": 1000, "price": 0.05}]}
     ]}
     """
-  with_tool(() => {
-    for arguments in ["0", "1000001", "5 --sellers 0", "5 --sellers=-1"] {
-      expect run_command("split in.json {arguments}").exit_code == 2
-    }
+  for arguments in ["0", "1000001", "5 --sellers 0", "5 --sellers=-1"] {
+    expect run_tool("split in.json {arguments}").exit_code == 2
+  }
 
-    expect run_command("split in.json 5 --sellers {Int.max_value()}")
-      == run_command("split in.json 5")
-    refused = run_command("split - 1200", input)
-    expect refused.exit_code == 2 and refused.stdout == "" and refused.stderr.contains("Northline")
-  })
+  expect run_tool("split in.json 5 --sellers {Int.max_value()}") == run_tool("split in.json 5")
+  refused = run_tool("split - 1200", input)
+  expect refused.exit_code == 2 and refused.stdout == "" and refused.stderr.contains("Northline")
 }
 
 // Reads the chart that was drawn of these quotes.
@@ -465,15 +445,13 @@ test "whatever the legend says can't be bought, can't" (bazaar: Bazaar, buying: 
     }
   }
 
-  with_tool(() => {
-    input = json.encode(QuoteSheet { part: "Bolt", quotes: listed })
-    drawn = run_command("chart - --to {last}{flags}", input)
-    shown = read_chart(drawn.stdout, input, 1, last)
-    var expected = List<Text>()
-    if shown.all("split").size > 0 { expected.push(dashed) }
-    if first is some(need) { expected.push(gray.replace("#", "{need}")) }
-    expect drawn.exit_code == 0 and shown.legend_for(["split", "unfilled"]) == expected
-  })
+  input = json.encode(QuoteSheet { part: "Bolt", quotes: listed })
+  drawn = run_tool("chart - --to {last}{flags}", input)
+  shown = read_chart(drawn.stdout, input, 1, last)
+  var expected = List<Text>()
+  if shown.all("split").size > 0 { expected.push(dashed) }
+  if first is some(need) { expected.push(gray.replace("#", "{need}")) }
+  expect drawn.exit_code == 0 and shown.legend_for(["split", "unfilled"]) == expected
 }
 
 test "chart --split is drawn if any allowed split fills --from" with scenarios {
@@ -499,10 +477,7 @@ test "chart --split refuses a range above a million, and --sellers needs it" wit
     ("--to 9 --split --sellers 0", "--sellers must be at least 1"),
   )
 
-  with_tool(() => {
-    expect run_command("chart in.json {flags}")
-      == CommandResult { exit_code: 2, stderr: "pricebreak: {message} (see --help)\n" }
-  })
+  expect run_tool("chart in.json {flags}") == bad_input("{message} (see --help)")
 }
 
 const northline = """
@@ -519,10 +494,7 @@ test "every command refuses a seller whose quotes differ in free shipping" with 
   command =
     each("order - 10", "guide - --to 9", "split - 9", "chart - --to 9", "chart - --to 9 --split")
   message = "the quotes from Northline ship together, but their free_shipping_from differs"
-  with_tool(() => {
-    expect run_command(command, input)
-      == CommandResult { exit_code: 2, stderr: "pricebreak: -: {message}\n" }
-  })
+  expect run_tool(command, input) == bad_input("-: {message}")
 }
 
 test "free shipping from a fraction of a cent is refused" with scenarios {
@@ -533,10 +505,7 @@ test "free shipping from a fraction of a cent is refused" with scenarios {
     ]}
     """
   message = `"quotes[0].free_shipping_from": must have at most 2 digits after the point`
-  with_tool(() => {
-    expect run_command("guide - --to 10", input)
-      == CommandResult { exit_code: 2, stderr: "pricebreak: -: {message}\n" }
-  })
+  expect run_tool("guide - --to 10", input) == bad_input("-: {message}")
 }
 
 // The microcontroller's quotes, where Mouser ships free from $50 and Arrow from $100.
@@ -565,10 +534,8 @@ test "order shows the shipping that's really charged" with scenarios {
     Mouser reel      2,400  2,398  $2.05     $0.00  $4,920.00
 
     """
-  with_tool(() => {
-    expect run_command("order - 25", input: with_free_shipping()) == CommandResult { stdout: large }
-    expect run_command("order - 2", input: with_free_shipping()) == CommandResult { stdout: small }
-  })
+  expect run_tool("order - 25", with_free_shipping()) == printed(large)
+  expect run_tool("order - 2", with_free_shipping()) == printed(small)
 }
 
 test "an order ships free by its rounded parts, without counting the fee" with scenarios {
@@ -595,9 +562,7 @@ test "an order ships free by its rounded parts, without counting the fee" with s
     Ash           4      0   €12.4975     €5.00  €54.99
 
     """
-  with_tool(() => {
-    expect run_command("order - 4", input) == CommandResult { stdout: expected }
-  })
+  expect run_tool("order - 4", input) == printed(expected)
 }
 
 test "guide begins a row where the fee is dropped" with scenarios {
@@ -616,9 +581,7 @@ test "guide begins a row where the fee is dropped" with scenarios {
     21–30  Birch     21–30  $12.20  $262.20–$372.00
 
     """
-  with_tool(() => {
-    expect run_command("guide - --to 30", input) == CommandResult { stdout: expected }
-  })
+  expect run_tool("guide - --to 30", input) == printed(expected)
 }
 
 test "split ships all of a seller's lines free if one of them reaches the amount" with scenarios {
@@ -632,7 +595,7 @@ test "split ships all of a seller's lines free if one of them reaches the amount
     Splitting saves $3,761.80 against Mouser reel alone.
 
     """
-  expect_split(with_free_shipping(), "3045", expected)
+  expect run_tool("split - 3045", with_free_shipping()) == printed(expected)
 }
 
 test "split doesn't add a seller's lines together to reach the amount" with scenarios {
@@ -645,7 +608,7 @@ test "split doesn't add a seller's lines together to reach the amount" with scen
     No single quote can fill this need.
 
     """
-  expect_split(northline, "650", expected)
+  expect run_tool("split - 650", northline) == printed(expected)
 }
 
 test "only a chart with a right-to-left sign has a mark of direction in its totals" with scenarios {
