@@ -8,6 +8,34 @@ pub const regulator: Str = embed "../examples/regulator.json"
 // Two of its quotes share a seller, and splits go well past what any one quote can fill.
 pub const microcontroller: Str = embed "../examples/microcontroller.json"
 
+// The microcontroller's quotes, where Mouser ships free from $50 and Arrow from $100.
+pub fn with_free_shipping() -> Text {
+  microcontroller
+    .replace(`"shipping": 7.99,`, `"shipping": 7.99, "free_shipping_from": 50,`)
+    .replace(`"shipping": 20,`, `"shipping": 20, "free_shipping_from": 100,`)
+}
+
+// Its two sellers have 115 parts between them, and the larger has 70.
+pub const washer = """
+  \{"part": "Washer", "currency": "€", "quotes": [
+    \{"supplier": "Ash", "stock": 45, "shipping": 2, "breaks": [\{"quantity": 1, "price": 0.105}]},
+    \{"supplier": "Birch", "stock": 45, "shipping": 1,
+     "breaks": [\{"quantity": 1, "price": 0.105}]},
+    \{"supplier": "Ash bags", "seller": "ASH", "pack": 25, "stock": 30, "shipping": 2,
+     "breaks": [\{"quantity": 25, "price": 0.105}]}
+  ]}
+  """
+
+// One seller's two lines can only reach its free shipping together.
+pub const northline = """
+  \{"part": "Washer", "quotes": [
+    \{"supplier": "Loose", "seller": "Northline", "shipping": 6, "free_shipping_from": 50,
+     "stock": 300, "breaks": [\{"quantity": 1, "price": 0.1}]},
+    \{"supplier": "Bags", "seller": "Northline", "shipping": 6, "pack": 100,
+     "free_shipping_from": 50, "stock": 400, "breaks": [\{"quantity": 100, "price": 0.08}]}
+  ]}
+  """
+
 pub fn quotes_in(source: Str) -> List<Quote> {
   sheet = quotes.parse(source) catch _ { panic("the sample is valid") }
   sheet.quotes
