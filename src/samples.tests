@@ -36,6 +36,12 @@ pub const northline = """
   ]}
   """
 
+// It has "stok" for "stock".
+pub const draft_with_a_typo = """
+  \{"part": "Nut", "quotes": [
+    \{"supplier": "Far", "stok": 900, "breaks": [\{"quantity": 1, "price": 0.5}]}]}
+  """
+
 pub fn quotes_in(source: Str) -> List<Quote> {
   sheet = quotes.parse(source) catch _ { panic("the sample is valid") }
   sheet.quotes

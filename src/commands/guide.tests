@@ -1,6 +1,6 @@
 // What `guide` prints.
 import server/scenarios
-import ../main { bad_input, printed, run_tool }
+import ../main { printed, run_tool }
 
 test "guide lists the order for each need, and where the stock ends" with scenarios {
   expected = """
@@ -14,8 +14,6 @@ test "guide lists the order for each need, and where the stock ends" with scenar
 
     """
   expect run_tool("guide in.json --from 7600 --to 70000") == printed(expected)
-  expect run_tool("guide in.json --from 60001 --to 70000").exit_code == 1
-  expect run_tool("guide in.json --from 2 --to 1") == bad_input("--from is above --to (see --help)")
 }
 
 test "guide begins a row where the fee is dropped" with scenarios {

@@ -30,6 +30,10 @@ test "split keeps to a limit on sellers" with scenarios {
   expect run_tool("split - 3100 --sellers 1", microcontroller) == printed(expected)
 }
 
+test "the largest limit on sellers is as good as none" with scenarios {
+  expect run_tool("split in.json 5 --sellers {Int.max_value()}") == run_tool("split in.json 5")
+}
+
 test "split fills a need that no single quote can" with scenarios {
   expected = """
     STM32G071 LQFP48: 8,000 needed
