@@ -36,6 +36,16 @@ pub const northline = """
   ]}
   """
 
+// Tape and reels take turns, until the last reel ends at 2,000.
+pub const diode = """
+  \{"part": "Diode", "quotes": [
+    \{"supplier": "Tape", "stock": 1500,
+     "breaks": [\{"quantity": 1, "price": 0.1}, \{"quantity": 100, "price": 0.06}]},
+    \{"supplier": "Reel", "pack": 1000, "stock": 2000,
+     "breaks": [\{"quantity": 1000, "price": 0.04}]}
+  ]}
+  """
+
 // It has "stok" for "stock".
 pub const draft_with_a_typo = """
   \{"part": "Nut", "quotes": [

@@ -66,3 +66,24 @@ test "an order ships free by its rounded parts, without counting the fee" with s
     """
   expect run_tool("order - 4", input) == printed(expected)
 }
+
+test "order rounds a minimum up to a whole pack, and half a cent up" with scenarios {
+  input = """
+    \{"part": "Fuse", "quotes": [
+      \{"supplier": "Bench", "stock": 30, "breaks": [\{"quantity": 1, "price": 0.2}]},
+      \{"supplier": "Boxes", "minimum": 110, "pack": 25, "shipping": 4.5,
+       "breaks": [\{"quantity": 1, "price": 0.125}]},
+      \{"supplier": "Loose", "shipping": 2,
+       "breaks": [\{"quantity": 1, "price": 0.5}, \{"quantity": 50, "price": 0.3}]}
+    ]}
+    """
+  expected = """
+    Fuse: 40 needed
+    Supplier  Order  Spare    Each  Shipping   Total
+    Loose        50     10   $0.30     $2.00  $17.00
+    Boxes       125     85  $0.125     $4.50  $20.13
+    Bench doesn't have enough stock.
+
+    """
+  expect run_tool("order - 40", input) == printed(expected)
+}

@@ -2,7 +2,7 @@
 import server/scenarios
 import ../costs
 import ../main { bad_input, out_of_stock, run_tool }
-import ../samples { draft_with_a_typo, northline, regulator, washer }
+import ../samples { diode, draft_with_a_typo, northline, regulator, washer }
 
 test "a need that nobody can fill exits with 1" with scenarios {
   expect run_tool("order in.json 60000").exit_code == 0
@@ -19,6 +19,13 @@ test "a need that no allowed split covers exits with 1" with scenarios {
   expect run_tool("split - 70 --sellers 1", washer).exit_code == 0
   expect run_tool("split - 71 --sellers 1", washer)
     == out_of_stock("no split among at most 1 seller has the stock to fill a need of 71")
+}
+
+test "stock isn't pooled for a single order, or past the limit on sellers" with scenarios {
+  expect run_tool("order - 2001", diode)
+    == out_of_stock("no supplier has the stock to fill a need of 2,001")
+  expect run_tool("chart - --from 2001 --to 3000 --split --sellers 1", diode)
+    == out_of_stock("no split among at most 1 seller has the stock to fill a need of 2,001")
 }
 
 test "a need has to be a whole number from 1 to a billion" with scenarios {
@@ -102,4 +109,7 @@ test "free shipping from a fraction of a cent is refused" with scenarios {
 
 test "a chart that can't be saved exits with 3" with scenarios {
   expect run_tool("chart in.json --to 1000 -o missing/out.svg").exit_code == 3
+
+  lost = run_tool("chart - --to 100 -o missing/chart.svg", diode)
+  expect lost.exit_code == 3 and lost.stdout == "" and lost.stderr.contains("missing")
 }

@@ -129,6 +129,27 @@ test "split doesn't add a seller's lines together to reach the amount" with scen
   expect run_tool("split - 650", northline) == printed(expected)
 }
 
+test "split adds a line that isn't needed, to drop a larger fee" with scenarios {
+  input = """
+    \{"part": "Shim", "quotes": [
+      \{"supplier": "Loose", "seller": "Ash", "stock": 3, "shipping": 5, "free_shipping_from": 3,
+       "breaks": [\{"quantity": 1, "price": 1}]},
+      \{"supplier": "Reel", "seller": "Ash", "stock": 50, "shipping": 5, "free_shipping_from": 3,
+       "breaks": [\{"quantity": 50, "price": 0.01}]}
+    ]}
+    """
+  expected = """
+    Shim: 50 needed
+    Supplier  Order   Each  Shipping  Total
+    Loose         3  $1.00     $0.00  $3.00
+    Reel         50  $0.01     $0.00  $0.50
+    In all: 53 ordered, 3 spare, $3.50.
+    Splitting saves $2.00 against Reel alone.
+
+    """
+  expect run_tool("split - 50", input) == printed(expected)
+}
+
 // Returns quotes of ten relays with $8 shipping, given each one's supplier, seller and price.
 fn relays(listed: [(Str, Str, Str)]) -> Text {
   written = listed.map(((supplier, seller, price)) => """
