@@ -1,12 +1,12 @@
 // The command line: reads the quotes, and prints or saves the answer.
 import cli
-import file_details
 import io
 import system
 import ./chart
 import ./costs { Need }
 import ./curve { Needs }
 import ./orders
+import ./overwrite
 import ./plan { Plan }
 import ./quotes { Quantity, QuoteSheet }
 import ./reports
@@ -17,7 +17,7 @@ import ./wording
 
 // Nothing is saved without first looking at what it would replace.
 claim before io.save_or_print(out, _) {
-  if out is some(path) { last may_save_to(path) returned true }
+  if out is some(path) { last overwrite.may_save_to(path) returned true }
 }
 
 claim never uses files except [files.read, io.save_or_print]
@@ -89,28 +89,9 @@ fn split_chart(sheet: QuoteSheet, options: ChartOptions) -> Text {
   chart.draw(sheet, plan, SplitLine(sheet.quotes, plan, lowest, options.sellers))
 }
 
-const stream_names: List<Text> = [
-  "/dev/stdout", "/dev/stderr", "/dev/fd/1", "/dev/fd/2", "/proc/self/fd/1", "/proc/self/fd/2",
-]
-
-// A chart is added to a standard stream, so it replaces nothing even if that leads to a file.
-fn is_standard_stream(path: Path) -> Bool {
-  if stream_names.has(path.display()) { return true }
-  io.stat_no_follow(path)?.kind is some(:link)
-    and stream_names.has(file_details.link_target(path).utf8_lossy())
-}
-
-// An ordinary file may only be replaced if it's empty, or is seen to begin as a chart does.
-fn may_save_to(path: Path) -> Bool {
-  stat = io.stat(path) else return true
-  if stat.kind is not :file or stat.size == 0 or is_standard_stream(path) { return true }
-  file = io.open(path) catch io.Error { reason: :denied, .. } { return false }
-  file.read_exact(0, 4) == "<svg".bytes
-}
-
 fn write(out: Path?, text: Str) {
   {
-    if out is some(path) and not may_save_to(path) {
+    if out is some(path) and not overwrite.may_save_to(path) {
       fail Failure.bad_input("won't replace {path}, which isn't empty or a chart")
     }
 
