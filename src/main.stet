@@ -63,15 +63,12 @@ fn read_quotes(file: cli.FileOrDash) -> QuoteSheet {
 }
 
 // Fails unless some supplier can fill the smallest need that was asked about.
-fn load(file: cli.FileOrDash, need: Quantity) -> QuoteSheet {
-  claim if succeeds { orders.cheapest_supplier(result.quotes, need) is not none }
+fn check_stock(sheet: QuoteSheet, need: Quantity) {
+  claim if succeeds { orders.cheapest_supplier(sheet.quotes, need) is not none }
 
-  sheet = read_quotes(file)
   if orders.cheapest_supplier(sheet.quotes, need) is none {
     fail Failure.out_of_stock("no supplier has the stock to fill a need of {need.with_commas()}")
   }
-
-  sheet
 }
 
 fn no_split(limit: SellerLimit?, need: Quantity) -> Failure {
@@ -79,14 +76,32 @@ fn no_split(limit: SellerLimit?, need: Quantity) -> Failure {
   :out_of_stock("no split{among} has the stock to fill a need of {need.with_commas()}")
 }
 
-fn split_chart(sheet: QuoteSheet, options: ChartOptions) -> Text {
-  require options.split
-
-  limit = options.sellers else totals.no_limit
-  lowest = totals.lowest(quotes.sellers(sheet.quotes), limit, options.to)
-  if lowest[options.from] is none { fail no_split(options.sellers, options.from) }
+fn draw_chart(sheet: QuoteSheet, options: ChartOptions) -> Text {
   plan = Plan(sheet.quotes, Needs { first: options.from, last: options.to })
-  chart.draw(sheet, plan, SplitLine(sheet.quotes, plan, lowest, options.sellers))
+  if not options.split {
+    check_stock(sheet, options.from)
+    return chart.draw(sheet, plan)
+  }
+
+  line = SplitLine(sheet.quotes, plan, options.sellers)
+  if not line.fills(options.from) { fail no_split(options.sellers, options.from) }
+  chart.draw(sheet, plan, line)
+}
+
+fn list_guide(sheet: QuoteSheet, options: GuideOptions) -> Text {
+  check_stock(sheet, options.from)
+  reports.buying_guide(sheet, Plan(sheet.quotes, Needs { first: options.from, last: options.to }))
+}
+
+fn compare_suppliers(sheet: QuoteSheet, need: Quantity) -> Text {
+  check_stock(sheet, need)
+  reports.comparison(sheet, need)
+}
+
+fn split_order(sheet: QuoteSheet, need: Need, options: SplitOptions) -> Text {
+  best = split.suggest(sheet.quotes, options.sellers else totals.no_limit, need)
+    else fail no_split(options.sellers, need)
+  reports.split_order(sheet, best, need)
 }
 
 fn write(out: Path?, text: Str) {
@@ -103,26 +118,10 @@ fn write(out: Path?, text: Str) {
 
 fn run(command: Command) {
   match command {
-    :chart(file, options) if options.split => {
-      write(options.out?.path(), split_chart(read_quotes(file), options))
-    }
-    :chart(file, options) => {
-      sheet = load(file, options.from)
-      plan = Plan(sheet.quotes, Needs { first: options.from, last: options.to })
-      write(options.out?.path(), chart.draw(sheet, plan))
-    }
-    :guide(file, options) => {
-      sheet = load(file, options.from)
-      plan = Plan(sheet.quotes, Needs { first: options.from, last: options.to })
-      write(none, reports.buying_guide(sheet, plan))
-    }
-    :order(file, need) => write(none, reports.comparison(load(file, need), need))
-    :split(file, need, options) => {
-      sheet = read_quotes(file)
-      best = split.suggest(sheet.quotes, options.sellers else totals.no_limit, need)
-        else fail no_split(options.sellers, need)
-      write(none, reports.split_order(sheet, best, need))
-    }
+    :chart(file, options) => write(options.out?.path(), draw_chart(read_quotes(file), options))
+    :guide(file, options) => write(none, list_guide(read_quotes(file), options))
+    :order(file, need) => write(none, compare_suppliers(read_quotes(file), need))
+    :split(file, need, options) => write(none, split_order(read_quotes(file), need, options))
   }
 }
 

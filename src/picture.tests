@@ -38,10 +38,7 @@ pub data Picture {
 
 pub fn Request.picture(self) -> Picture {
   plan = Plan(@quotes, @range)
-  splits = @sellers.map(limit => {
-    SplitLine(@quotes, plan, totals.lowest(quotes.sellers(@quotes), limit, @range.last), limit)
-  })
-
+  splits = @sellers.map(limit => SplitLine(@quotes, plan, limit))
   sheet = QuoteSheet { part: @part, quotes: @quotes }
   read_svg(chart.draw(sheet, plan, splits), sheet, @range)
 }

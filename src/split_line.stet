@@ -13,28 +13,22 @@ import ./totals { SellerLimit }
 // totals keep to, if the buyer gave one.
 pub data SplitLine { totals: Costs, limit: SellerLimit?, lower: List<Needs>, unfilled: Needs? }
 
-pub fn SplitLine.new(
-  quotes: [Quote],
-  plan: Plan,
-  take totals: Costs,
-  limit: SellerLimit?,
-) -> SplitLine {
-  require plan.range.last < totals.size
-  claim if plan.unfilled is some(beyond) and (old totals).get(beyond.first) is some(some(_)) {
-    result.lower.size > 0
-  }
+pub fn SplitLine.new(listed: [Quote], plan: Plan, limit: SellerLimit?) -> SplitLine {
+  require plan.range.last <= costs.max_need
+  claim if plan.unfilled is some(beyond) and result.fills(beyond.first) { result.lower.size > 0 }
 
+  lowest = totals.lowest(quotes.sellers(listed), limit else totals.no_limit, plan.range.last)
   var lower = List<Needs>(), unfilled: Needs? = none
   for stretch in plan.stretches {
     for need in stretch.needs.first..=stretch.needs.last {
-      traced = suggested_order(quotes[stretch.supplier], need).cost
-      if totals[need] is some(total) and total < traced.units { add_need(edit lower, need) }
+      traced = suggested_order(listed[stretch.supplier], need).cost
+      if lowest[need] is some(total) and total < traced.units { add_need(edit lower, need) }
     }
   }
 
   if plan.unfilled is some(beyond) {
     for need in beyond.first..=beyond.last {
-      if totals[need] is none {
+      if lowest[need] is none {
         unfilled = Needs { first: need, last: beyond.last }
         break
       }
@@ -43,7 +37,7 @@ pub fn SplitLine.new(
     }
   }
 
-  SplitLine { totals, limit, lower, unfilled }
+  SplitLine { totals: lowest, limit, lower, unfilled }
 }
 
 fn add_need(edit ranges: List<Needs>, need: Quantity) {
@@ -53,6 +47,9 @@ fn add_need(edit ranges: List<Needs>, need: Quantity) {
     ranges.push(Needs { first: need, last: need })
   }
 }
+
+// Whether some allowed split has the stock for this need.
+pub fn SplitLine.fills(self, need: Quantity) -> Bool { @totals.get(need) is some(some(_)) }
 
 fn SplitLine.total(self, need: Quantity) -> Money? { Money.units(try @totals[need]) }
 
