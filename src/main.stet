@@ -99,8 +99,8 @@ fn compare_suppliers(sheet: QuoteSheet, need: Quantity) -> Text {
 }
 
 fn split_order(sheet: QuoteSheet, need: Need, options: SplitOptions) -> Text {
-  best = split.suggest(sheet.quotes, options.sellers else totals.no_limit, need)
-    else fail no_split(options.sellers, need)
+  best =
+    split.suggest(sheet.quotes, options.sellers, need) else fail no_split(options.sellers, need)
   reports.split_order(sheet, best, need)
 }
 

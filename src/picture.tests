@@ -15,11 +15,12 @@ import ./shapes { Point, Shape }
 import ./split_line { SplitLine }
 import ./totals { SellerLimit }
 
-// With `sellers`, the chart has a line for splits among that many.
+// `split` and `sellers` mean what they do on the command line.
 pub data Request {
   part: Text = "Bolt",
   quotes: List<Quote>,
   range: Needs,
+  split: Bool = false,
   sellers: SellerLimit? = none,
 }
 
@@ -38,7 +39,7 @@ pub data Picture {
 
 pub fn Request.picture(self) -> Picture {
   plan = Plan(@quotes, @range)
-  splits = @sellers.map(limit => SplitLine(@quotes, plan, limit))
+  splits: SplitLine? = if @split { SplitLine(@quotes, plan, @sellers) } else { none }
   sheet = QuoteSheet { part: @part, quotes: @quotes }
   read_svg(chart.draw(sheet, plan, splits), sheet, @range)
 }

@@ -4,7 +4,7 @@ import ./costs { Need }
 import ./orders { Order }
 import ./quotes { Fee, Money, Quote, Seller }
 import ./shipment { Line }
-import ./totals { SellerLimit, Stage }
+import ./totals { SellerLimit, Stage, allowance }
 
 // `seller` is a position in `quotes.sellers`, and `shipping` is the fee that it really charges.
 pub data Shipment { seller: Size, lines: List<Line>, shipping: Fee }
@@ -53,10 +53,13 @@ pub spec fn is_sound(split: Split, sellers: [Seller], limit: Int, need: Int) -> 
 }
 
 // Returns the cheapest split, or none if there isn't the stock. A single order wins a tie.
-pub fn suggest(listed: [Quote], limit: SellerLimit, need: Need) -> Split? {
-  claim if result is some(split) { is_sound(split, quotes.sellers(listed), limit, need) }
+pub fn suggest(listed: [Quote], limit: SellerLimit?, need: Need) -> Split? {
+  claim if result is some(split) {
+    is_sound(split, quotes.sellers(listed), allowance(limit), need)
+  }
+
   claim every rival: List<Shipment> {
-    if is_allowed(quotes.sellers(listed), limit, rival) and parts_in(rival) >= need {
+    if is_allowed(quotes.sellers(listed), allowance(limit), rival) and parts_in(rival) >= need {
       result is some(split) and split.total.units <= invoices(quotes.sellers(listed), rival)
     }
   }
@@ -78,7 +81,7 @@ pub fn suggest(listed: [Quote], limit: SellerLimit, need: Need) -> Split? {
     (result is some(split) and split.total.units <= budget.cents) == budgets.buys(
       quotes.sellers(listed),
       quotes.sellers(listed).size,
-      limit,
+      allowance(limit),
       need,
       budget.cents,
     )
@@ -91,12 +94,12 @@ pub fn suggest(listed: [Quote], limit: SellerLimit, need: Need) -> Split? {
     }
   } by {
     if orders.best_order(quote, need) is some(order) {
-      single_order_is_a_split(quotes.sellers(listed), limit, quote, order, need)
+      single_order_is_a_split(quotes.sellers(listed), allowance(limit), quote, order, need)
     }
   }
 
   sellers = quotes.sellers(listed)
-  best = try cheapest(sellers, limit, need)
+  best = try cheapest(sellers, allowance(limit), need)
   if orders.cheapest_supplier(listed, need) is some(supplier)
       and alone(sellers, listed[supplier], need) is some(single)
       and single.total == best.total {
@@ -107,7 +110,7 @@ pub fn suggest(listed: [Quote], limit: SellerLimit, need: Need) -> Split? {
 }
 
 // The total never falls as the need rises.
-pub proof fn total_never_falls(listed: [Quote], limit: SellerLimit, less: Need, more: Need) {
+pub proof fn total_never_falls(listed: [Quote], limit: SellerLimit?, less: Need, more: Need) {
   require less <= more
   claim if suggest(listed, limit, more) returns some(larger)
       and suggest(listed, limit, less) returns answer {
@@ -118,11 +121,11 @@ pub proof fn total_never_falls(listed: [Quote], limit: SellerLimit, less: Need, 
 // The total never rises when more sellers are allowed.
 pub proof fn more_sellers_never_cost_more(
   listed: [Quote],
-  few: SellerLimit,
-  many: SellerLimit,
+  few: SellerLimit?,
+  many: SellerLimit?,
   need: Need,
 ) {
-  require few <= many
+  require allowance(few) <= allowance(many)
   claim if suggest(listed, few, need) returns some(narrow)
       and suggest(listed, many, need) returns answer {
     answer is some(wide) and wide.total <= narrow.total
@@ -132,7 +135,7 @@ pub proof fn more_sellers_never_cost_more(
 // The totals that a chart is drawn from are those of the suggested splits.
 pub proof fn chart_has_the_same_totals(
   listed: [Quote],
-  limit: SellerLimit,
+  limit: SellerLimit?,
   need: Need,
   last: Need,
 ) {
@@ -146,14 +149,14 @@ pub proof fn chart_has_the_same_totals(
       and totals.lowest(quotes.sellers(listed), limit, last) returns lowest {
     sellers = quotes.sellers(listed)
     if lowest[need] is some(cents) {
-      prove budgets.buys(sellers, sellers.size, limit, need, Budget { cents }.cents)
+      prove budgets.buys(sellers, sellers.size, allowance(limit), need, Budget { cents }.cents)
     }
 
     if answer is some(split) {
       prove budgets.buys(
         sellers,
         sellers.size,
-        limit,
+        allowance(limit),
         need,
         Budget { cents: split.total.units }.cents,
       )

@@ -17,7 +17,7 @@ pub fn SplitLine.new(listed: [Quote], plan: Plan, limit: SellerLimit?) -> SplitL
   require plan.range.last <= costs.max_need
   claim if plan.unfilled is some(beyond) and result.fills(beyond.first) { result.lower.size > 0 }
 
-  lowest = totals.lowest(quotes.sellers(listed), limit else totals.no_limit, plan.range.last)
+  lowest = totals.lowest(quotes.sellers(listed), limit, plan.range.last)
   var lower = List<Needs>(), unfilled: Needs? = none
   for stretch in plan.stretches {
     for need in stretch.needs.first..=stretch.needs.last {

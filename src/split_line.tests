@@ -6,7 +6,7 @@ import ./split_model { Bazaar }
 import ./totals { SellerLimit }
 
 fn drawn(listed: [Quote], first: Quantity, last: Quantity, limit: SellerLimit) -> Picture {
-  Request { quotes: listed, range: Needs { first, last }, sellers: limit }.picture()
+  Request { quotes: listed, range: Needs { first, last }, split: true, sellers: limit }.picture()
 }
 
 // Whether a need's total is below the traced line, or past its end.

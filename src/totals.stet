@@ -3,22 +3,29 @@ import ./budgets
 import ./costs { Cents, Costs, Need }
 import ./quotes { Seller }
 
-// The most sellers that a split may use.
+// The most sellers that a split may use. Where the buyer sets no limit, it's always none.
 pub type SellerLimit = Int where it >= 1
-pub const no_limit = Int.max_value()
+
+// Returns the number of sellers that the search counts down from.
+pub fn allowance(limit: SellerLimit?) -> SellerLimit {
+  claim if limit is some(most) { result == most } else { result == Int.max_value() }
+
+  limit else Int.max_value()
+}
 
 // Returns the lowest total of each need up to `last`, from at most `limit` of the sellers.
-pub fn lowest(sellers: [Seller], limit: SellerLimit, last: Need) -> Costs {
-  claim result.size == last + 1 and budgets.prices(result, sellers, sellers.size, limit)
+pub fn lowest(sellers: [Seller], limit: SellerLimit?, last: Need) -> Costs {
+  claim result.size == last + 1 and budgets.prices(result, sellers, sellers.size, allowance(limit))
 
+  allowed = allowance(limit)
   var stage = Stage.first(last)
   for count in 0..sellers.size {
-    invariant stage.count == count and stage.is_right(sellers, limit, last)
+    invariant stage.count == count and stage.is_right(sellers, allowed, last)
 
-    stage = stage.next(sellers, limit)
+    stage = stage.next(sellers, allowed)
   }
 
-  stage.within(limit)
+  stage.within(allowed)
 }
 
 // The lowest totals from the first `count` sellers. There's a table for each limit on how many of

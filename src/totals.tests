@@ -30,7 +30,7 @@ test "stages are the same whether they were kept or worked out again" {
     }
   }))
 
-  (limit, room) = (each(1, 4, no_limit), each(0, 2_000, ample_room))
+  (limit, room) = (each(1, 4, allowance(none)), each(0, 2_000, ample_room))
   var stages: List<Stage> = [Stage.first(40)], kept = List<Stage>()
   for count in 0..sellers.size { stages.push(stages[count].next(sellers, limit)) }
   for count in reverse 0..=sellers.size {
