@@ -1,6 +1,7 @@
 // Chooses the lines to order from one seller.
 import ./budgets { Budget }
 import ./costs { Cents, Costs, Need, is_within }
+import ./offers
 import ./orders { Order, line_cents }
 import ./quotes { Fee, Money, Quote, Seller }
 import ./tally { Tally }
@@ -166,7 +167,7 @@ spec fn is_line_for(
   quantity: Int,
 ) -> Bool {
   orders.sells(quote, tier, quantity)
-    and costs.cost_of_rest(others, waived, quote, tier, quantity, need) is some(rest)
+    and offers.cost_of_rest(others, waived, quote, tier, quantity, need) is some(rest)
     and rest + line_cents(quote, tier, quantity) <= total
 }
 

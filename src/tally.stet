@@ -1,6 +1,7 @@
 // The lowest costs with lines from one seller, which are built up through its quotes.
 import ./budgets
 import ./costs { Cents, Costs }
+import ./offers
 import ./quotes { Quote, Seller }
 
 // `owing` has the seller's fee in each cost, unless one of these lines ships free. `waived` has the
@@ -36,9 +37,15 @@ pub fn Tally.table(self, is_waived: Bool) -> read Costs {
 
 // Each of its tables adds one quote to the one before.
 pub spec fn Tally.follows(self, before: Tally, quote: Quote) -> Bool {
-  costs.adds_quote(before.owing, before.table(true), @owing, quote, quote.breaks.size)
+  offers.adds_quote(before.owing, before.table(true), @owing, quote, quote.breaks.size)
     and (@waived is not some(waived)
-      or costs.adds_quote(before.table(true), before.table(true), waived, quote, quote.breaks.size))
+      or offers.adds_quote(
+        before.table(true),
+        before.table(true),
+        waived,
+        quote,
+        quote.breaks.size,
+      ))
 }
 
 // Takes in the quote at `open`.
@@ -50,10 +57,29 @@ pub fn Tally.next(self, seller: Seller, open: Size) -> Tally {
   }
 
   quote = seller.quotes[open]
-  owing = costs.with_quote(@owing, @table(true), quote)
+  owing = offers.with_quote(@owing, @table(true), quote)
   if @waived is some(waived) and open + 1 < seller.quotes.size {
-    return Tally { owing, waived: costs.with_quote(waived, waived, quote) }
+    return Tally { owing, waived: offers.with_quote(waived, waived, quote) }
   }
 
   Tally { owing, waived: none }
+}
+
+// Returns the costs if this seller may be used too. `unused` has the costs of doing without it, and
+// `beside` those of the other sellers that a buyer may use along with it.
+pub fn with_seller(unused: Costs, beside: Costs, seller: Seller) -> Costs {
+  require unused.size == beside.size
+  claim budgets.adds_seller(unused, beside, result, seller)
+
+  var tally = Tally.first(beside, seller)
+  for open in 0..seller.quotes.size {
+    invariant tally.is_right(beside, seller, open)
+
+    tally = tally.next(seller, open)
+  }
+
+  List.filled_by(unused.size, need => {
+    total = tally.owing[need] else return unused[need]
+    if unused[need] is some(without) and without <= total { without } else { total }
+  })
 }

@@ -2,6 +2,7 @@
 import ./budgets
 import ./costs { Cents, Costs, Need }
 import ./quotes { Seller }
+import ./tally
 
 // The most sellers that a split may use. Where the buyer sets no limit, it's always none.
 pub type SellerLimit = Int where it >= 1
@@ -104,7 +105,7 @@ fn Stage.with_seller(self, seller: Seller, limit: Int) -> Costs {
   }
 
   if limit == 0 { return @within(0) }
-  costs.with_seller(@within(limit), @within(limit - 1), seller)
+  tally.with_seller(@within(limit), @within(limit - 1), seller)
 }
 
 // These stages are right and in order, and come before stage `end`.

@@ -1,3 +1,4 @@
+import ./costs { with_no_quotes }
 import ./model { Market, plain_quote }
 import ./quotes { max_quantity }
 
