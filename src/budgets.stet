@@ -148,38 +148,38 @@ pub proof fn stands_in(
 // Each cost in `after` is the lower of doing without the seller, and ordering lines from it.
 pub spec fn adds_seller(
   unused: [Cents?],
-  beside: [Cents?],
+  others: [Cents?],
   after: [Cents?],
   seller: Seller,
 ) -> Bool {
   after.size == unused.size
-    and beside.size == unused.size
+    and others.size == unused.size
     and every need in 0..after.size, budget: Budget {
       is_within(after, need, budget.cents)
         == (is_within(unused, need, budget.cents)
           or buys_lines(
-            beside, seller.quotes, seller.quotes.size, need, budget.cents, seller.shipping.units,
+            others, seller.quotes, seller.quotes.size, need, budget.cents, seller.shipping.units,
           ))
     }
 }
 
 pub proof fn one_more_seller(
   unused: [Cents?],
-  beside: [Cents?],
+  others: [Cents?],
   after: [Cents?],
   sellers: [Seller],
   count: Size,
   limit: Int,
 ) {
-  require count < sellers.size, limit > 0, adds_seller(unused, beside, after, sellers[count])
-  require prices(unused, sellers, count, limit), prices(beside, sellers, count, limit - 1)
+  require count < sellers.size, limit > 0, adds_seller(unused, others, after, sellers[count])
+  require prices(unused, sellers, count, limit), prices(others, sellers, count, limit - 1)
   claim prices(after, sellers, count + 1, limit)
 
   prove every need in 0..after.size, budget: Budget {
     is_within(after, need, budget.cents) == buys(sellers, count + 1, limit, need, budget.cents)
   } by {
     stands_in(
-      beside,
+      others,
       sellers,
       count,
       limit - 1,

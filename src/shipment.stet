@@ -103,9 +103,9 @@ pub fn cheapest_lines(others: Costs, seller: Seller, need: Need) -> List<Line> {
 
     total = tallies[quote + 1].table(is_waived)[rest]
       else panic("these quotes were chosen for covering the need")
-    earlier = tallies[quote].table(is_waived)
-    if earlier[rest] == total { continue }
-    order = smallest_order(earlier, tallies[quote].table(true), quotes[quote], rest, total)
+    before = tallies[quote].table(is_waived)
+    if before[rest] == total { continue }
+    order = smallest_order(before, tallies[quote].table(true), quotes[quote], rest, total)
     line = line_of(quote, order)
     if orders.is_enough_to_ship_free(quotes[quote], line.cost) { is_waived = true }
     lines.insert(0, line)
@@ -116,39 +116,39 @@ pub fn cheapest_lines(others: Costs, seller: Seller, need: Need) -> List<Line> {
 }
 
 // Returns the smallest line that brings the need's cost down to `total`. What it leaves has the
-// cost in `others`, or in `waived` if it ships free. Dropping the fee can make a line worth
+// cost in `before`, or in `waived` if it ships free. Dropping the fee can make a line worth
 // ordering for a need of 0.
-fn smallest_order(others: Costs, waived: Costs, quote: Quote, need: Size, total: Cents) -> Order {
-  require need < others.size, waived.size == others.size
+fn smallest_order(before: Costs, waived: Costs, quote: Quote, need: Size, total: Cents) -> Order {
+  require need < before.size, waived.size == before.size
   proved require any tier: Int, quantity: Int {
-    is_line_for(others, waived, quote, need, total, tier, quantity)
+    is_line_for(before, waived, quote, need, total, tier, quantity)
   }
 
   claim orders.is_sound(result, quote, 1)
-  claim is_line_for(others, waived, quote, need, total, result.tier, result.quantity)
+  claim is_line_for(before, waived, quote, need, total, result.tier, result.quantity)
 
   for wanted in 1..need {
     invariant every tier: Int, quantity: Int {
       if quantity < wanted {
-        not is_line_for(others, waived, quote, need, total, tier, quantity)
+        not is_line_for(before, waived, quote, need, total, tier, quantity)
       }
     }
 
     order = orders.just_enough(quote, wanted) else break
-    if meets_total(others, waived, quote, need, total, order) { return order }
+    if meets_total(before, waived, quote, need, total, order) { return order }
   }
 
   // Any larger line covers the need by itself. At each price, only the smallest can be cheapest, or
   // else the smallest that ships free.
   for tier in 0..quote.breaks.size {
     invariant every tried in 0..tier, quantity: Int {
-      not is_line_for(others, waived, quote, need, total, tried, quantity)
+      not is_line_for(before, waived, quote, need, total, tried, quantity)
     }
 
     smallest = orders.order_in_tier(quote, tier, max(need, 1)) else continue
-    if meets_total(others, waived, quote, need, total, smallest) { return smallest }
+    if meets_total(before, waived, quote, need, total, smallest) { return smallest }
     free = orders.order_in_tier(quote, tier, max(need, 1), only_free: true) else continue
-    if meets_total(others, waived, quote, need, total, free) { return free }
+    if meets_total(before, waived, quote, need, total, free) { return free }
   }
 
   // No line was missed, so this is never reached.
@@ -158,7 +158,7 @@ fn smallest_order(others: Costs, waived: Costs, quote: Quote, need: Size, total:
 
 // The quote sells this line, and with it the need costs no more than `total`.
 spec fn is_line_for(
-  others: [Cents?],
+  before: [Cents?],
   waived: [Cents?],
   quote: Quote,
   need: Int,
@@ -167,24 +167,24 @@ spec fn is_line_for(
   quantity: Int,
 ) -> Bool {
   orders.sells(quote, tier, quantity)
-    and offers.cost_of_rest(others, waived, quote, tier, quantity, need) is some(rest)
+    and offers.cost_of_rest(before, waived, quote, tier, quantity, need) is some(rest)
     and rest + line_cents(quote, tier, quantity) <= total
 }
 
 fn meets_total(
-  others: Costs,
+  before: Costs,
   waived: Costs,
   quote: Quote,
   need: Size,
   total: Cents,
   order: Order,
 ) -> Bool {
-  proved require need < others.size, waived.size == others.size, orders.is_sound(order, quote, 1)
-  claim result == is_line_for(others, waived, quote, need, total, order.tier, order.quantity)
+  proved require need < before.size, waived.size == before.size, orders.is_sound(order, quote, 1)
+  claim result == is_line_for(before, waived, quote, need, total, order.tier, order.quantity)
 
   parts = order.cost - order.shipping
   left = max(need - order.quantity, 0)
-  rest = if orders.is_enough_to_ship_free(quote, parts) { waived[left] } else { others[left] }
+  rest = if orders.is_enough_to_ship_free(quote, parts) { waived[left] } else { before[left] }
   rest is some(cents) and parts.units <= total - cents
 }
 

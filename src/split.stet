@@ -1,4 +1,19 @@
 // The cheapest way to split a need among sellers.
+//
+// The search works on tables of the lowest cost of every need, whose type is in costs.stet. It
+// first goes forward, to find the lowest total. Each of these modules calls the next:
+// - totals.stet adds one seller at a time, with a table for each limit on how many are used.
+// - tally.stet adds one seller's quotes to `others`, the table of the sellers that may be used
+//   along with it. It keeps track of whether the seller's fee is still owed.
+// - offers.stet adds one quote's lines to `before`, the table as it stood without that quote.
+// - window.stet finds the best of those lines for each need, without trying them all.
+//
+// The tables hold only costs, which is all that a chart needs. To find the lines that make up a
+// total, the search then goes back. `cheapest`, below, picks the sellers from the last to the
+// first, and shipment.stet picks each one's lines.
+//
+// budgets.stet is never run. It defines what a table should hold, and the proofs tie each step to
+// it.
 import ./budgets { Budget }
 import ./costs { Need }
 import ./orders { Order }

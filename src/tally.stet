@@ -66,14 +66,14 @@ pub fn Tally.next(self, seller: Seller, open: Size) -> Tally {
 }
 
 // Returns the costs if this seller may be used too. `unused` has the costs of doing without it, and
-// `beside` those of the other sellers that a buyer may use along with it.
-pub fn with_seller(unused: Costs, beside: Costs, seller: Seller) -> Costs {
-  require unused.size == beside.size
-  claim budgets.adds_seller(unused, beside, result, seller)
+// `others` those of the other sellers that a buyer may use along with it.
+pub fn with_seller(unused: Costs, others: Costs, seller: Seller) -> Costs {
+  require unused.size == others.size
+  claim budgets.adds_seller(unused, others, result, seller)
 
-  var tally = Tally.first(beside, seller)
+  var tally = Tally.first(others, seller)
   for open in 0..seller.quotes.size {
-    invariant tally.is_right(beside, seller, open)
+    invariant tally.is_right(others, seller, open)
 
     tally = tally.next(seller, open)
   }

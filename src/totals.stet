@@ -118,8 +118,9 @@ pub spec fn are_kept(kept: [Stage], sellers: [Seller], limit: Int, last: Int, en
 const ample_room = 128_000_000
 
 // Returns the stage with `count` sellers, to a caller that asks for them from the last to the
-// first. `kept` begins empty. If there isn't room to keep them all, this keeps
-// a few, and works the others out a second time.
+// first. A stage can only be worked out from the one before, so `kept`, which begins empty, holds
+// some of those that were passed on the way. Keeping all of them may take more than `room`, and
+// keeping none would mean starting over for each seller.
 pub fn recall(
   edit kept: List<Stage>,
   sellers: [Seller],
@@ -133,6 +134,9 @@ pub fn recall(
   claim result.count == count and result.is_right(sellers, limit, last)
   claim are_kept(kept, sellers, limit, last, count)
 
+  // There's a checkpoint at every `stride` sellers, and one run of stages between two checkpoints
+  // is kept at a time. That's about sellers / stride + stride stages, which is least at the square
+  // root. No stage is worked out more than twice.
   stride = sellers.size.isqrt()
   var stage = kept.pop() else Stage.first(last)
   while stage.count < count {
@@ -140,8 +144,13 @@ pub fn recall(
     invariant are_kept(kept, sellers, limit, last, stage.count)
 
     next = stage.next(sellers, limit)
+
+    // A stage is kept if it fits its share of the room, if the stages after it can be worked out
+    // from it again, or if it's among the next few that the caller will ask for.
     is_small = stage.tables.size * last <= room / sellers.size
-    if is_small or stage.count % stride == 0 or count - stage.count <= stride { kept.push(stage) }
+    is_checkpoint = stage.count % stride == 0
+    is_wanted_soon = count - stage.count <= stride
+    if is_small or is_checkpoint or is_wanted_soon { kept.push(stage) }
     stage = next
   }
 
