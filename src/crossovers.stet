@@ -1,6 +1,7 @@
 // The labels above the plot, one for each quantity at which another supplier takes over.
 import markup
 import ./curve { Stretch }
+import ./legend
 import ./palette { supplier_color }
 import ./plan { Plan, suggested_order }
 import ./plot { Frame }
@@ -78,6 +79,14 @@ pub fn Labels.height(self) -> F64 {
   tallest + @leader_height()
 }
 
+// Returns a note for above the table, if any crossovers were left out.
+pub fn Labels.note(self) -> Text? {
+  left_out = @shown.sum(label => label.left_out)
+  if left_out == 0 { return none }
+  "There's no room above for all {(@shown.size + left_out).with_commas()} crossovers."
+    + " +N counts those left out after a label. Each begins a row here."
+}
+
 pub fn Labels.draw(self, sheet: QuoteSheet, frame: Frame) -> Html {
   slots = @shown.map(label => {
     Slot {
@@ -112,4 +121,10 @@ fn Labels.tag(self, label: Label, middle: F64, foot: F64) -> Html {
     svg.text("crossover middle", 0.0, 4.0, label.caption()),
   ])
   svg.placed(middle, foot - @width_and_height(label).1 / 2.0, tag, @is_upright)
+}
+
+pub fn legend_entries(plan: Plan) -> List<legend.Entry> {
+  if plan.stretches.size <= 1 { return [] }
+  sample = svg.colored("#5d6b78", svg.dot("crossing", 16.0, 0.0, 4.0))
+  [legend.Entry { sample, label: "Crossover" }]
 }

@@ -1,6 +1,7 @@
 // The part of the chart that's drawn against the axes.
 import markup
 import ./curve { Needs }
+import ./legend
 import ./orders
 import ./palette { supplier_color }
 import ./plan { Plan, suggested_order }
@@ -139,4 +140,14 @@ pub fn lines(sheet: QuoteSheet, plan: Plan, frame: Frame) -> Html {
   }
 
   Html.join([clipped(Html.join(thin)), Html.join(thick)])
+}
+
+// A supplier's sample is thick if it's ever the cheapest.
+pub fn legend_entries(sheet: QuoteSheet, plan: Plan) -> List<legend.Entry> {
+  List.filled_by(sheet.quotes.size, supplier => {
+    is_traced = plan.stretches.any(stretch => stretch.supplier == supplier)
+    line = svg.path(if is_traced { "best" } else { "supplier" }, legend.line)
+    sample = svg.colored(supplier_color(supplier), line)
+    legend.Entry { sample, label: sheet.quotes[supplier].supplier }
+  })
 }

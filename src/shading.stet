@@ -1,5 +1,6 @@
 // Shades the needs for which overbuying pays.
 import markup
+import ./legend
 import ./overbuying
 import ./plan { Plan, Row, suggested_order }
 import ./plot { Frame }
@@ -40,4 +41,12 @@ fn advice(frame: Frame, row: Row, words: Str, level: F64) -> Html {
   }
 
   svg.placed((left + right) / 2.0, y, svg.text(class, 0.0, 4.0, words), is_upright: true)
+}
+
+pub fn legend_entries(plan: Plan) -> List<legend.Entry> {
+  if not plan.rows.any(row => row.is_overbuying()) { return [] }
+  [
+    legend.Entry { sample: legend.band("overbuy"), label: "Overbuying pays" },
+    legend.Entry { sample: svg.path("saving", "M0 6L22 -6V6Z"), label: "What it saves" },
+  ]
 }

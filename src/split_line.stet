@@ -2,11 +2,13 @@
 import markup
 import ./costs { Costs }
 import ./curve { Needs }
+import ./legend
 import ./plan { Plan, suggested_order }
-import ./quotes { Money, Quantity, Quote }
 import ./plot { Frame }
+import ./quotes { Money, Quantity, Quote }
 import ./svg
 import ./totals { SellerLimit }
+import ./wording
 
 // `lower` has the needs at which a split is below the traced line, or goes on past it. `unfilled`
 // is the end of the range, if no allowed split has the stock for it. `limit` is the one that the
@@ -79,4 +81,10 @@ pub fn SplitLine.draw(self, frame: Frame) -> Html {
     if frame.needs.at(piece.last + 1) < end { outline.add("H{svg.number(end)}") }
     svg.dashed_path("split", outline)
   }))
+}
+
+pub fn SplitLine.legend_entries(self) -> List<legend.Entry> {
+  if @lower.is_empty() { return [] }
+  among = if @limit is some(most) { ", {wording.seller_limit(most)}" } else { "" }
+  [legend.Entry { sample: svg.dashed_path("split", legend.line), label: "Split order{among}" }]
 }
