@@ -1,7 +1,7 @@
 // Lays out the chart from top to bottom.
 import markup
 import ./crossovers { Labels }
-import ./curve { Needs }
+import ./gray_range { GrayRange }
 import ./legend
 import ./listing { Listing }
 import ./plan { Plan }
@@ -15,15 +15,29 @@ import ./wording
 const margin = 44.0
 const usual_width = 1_120.0
 
-pub fn draw(sheet: QuoteSheet, plan: Plan, splits: SplitLine? = none) -> Text {
+// Draws a chart of single orders.
+pub fn draw(sheet: QuoteSheet, plan: Plan) -> Text {
+  proved require plan.stretches.size > 0 and plan.rows.size > 0
+
+  lay_out(sheet, plan, SplitLine.empty(), gray_range.of_single_orders(plan))
+}
+
+pub fn draw_with_splits(sheet: QuoteSheet, plan: Plan, line: SplitLine) -> Text {
+  proved require (plan.stretches.size > 0 and plan.rows.size > 0) or line.lower.size > 0
+
+  lay_out(sheet, plan, line, gray_range.of_splits(plan, line))
+}
+
+fn lay_out(sheet: QuoteSheet, plan: Plan, dashed: SplitLine, gray: GrayRange) -> Text {
   // There's a line to draw.
-  proved require (plan.stretches.size > 0 and plan.rows.size > 0)
-    or (splits is some(line) and line.lower.size > 0)
+  proved require (plan.stretches.size > 0 and plan.rows.size > 0) or dashed.lower.size > 0
 
   title = "Cheapest way to buy: {sheet.part}"
-  unfilled = if splits is some(line) { line.unfilled } else { plan.unfilled }
-  split_costs = splits?.extremes() else []
-  entries = legend_entries(sheet, plan, splits, unfilled)
+  entries = plot.legend_entries(sheet, plan)
+    + dashed.legend_entries()
+    + crossovers.legend_entries(plan)
+    + shading.legend_entries(plan)
+    + gray.legend_entries()
   listing = Listing(sheet, plan)
 
   // The page widens for long names, so that nothing is cut off.
@@ -38,14 +52,14 @@ pub fn draw(sheet: QuoteSheet, plan: Plan, splits: SplitLine? = none) -> Text {
   ]
   legend_bottom = legend.add(edit parts, entries, margin, 96.0, width - margin)
 
-  var frame = Frame(sheet, plan, split_costs, margin, width - margin, legend_bottom + 24.0)
+  var frame = Frame(sheet, plan, dashed.extremes(), margin, width - margin, legend_bottom + 24.0)
   labels = Labels(plan, frame)
   frame.move_down(labels.height())
-  if unfilled is some(needs) { parts.push(frame.band("unfilled", needs)) }
+  parts.push(gray.draw(frame))
   parts.push(plot.axes(sheet, plan, frame))
   parts.push(shading.draw(sheet, plan, frame))
   parts.push(plot.lines(sheet, plan, frame))
-  if splits is some(line) { parts.push(line.draw(frame)) }
+  parts.push(dashed.draw(frame))
   parts.push(labels.draw(sheet, frame))
 
   var y = frame.bottom_of_axis() + 14.0
@@ -56,32 +70,4 @@ pub fn draw(sheet: QuoteSheet, plan: Plan, splits: SplitLine? = none) -> Text {
 
   parts.push(listing.draw(plan, margin, y, width - 2.0 * margin))
   svg.document(title, width, y + listing.height() + margin, parts)
-}
-
-fn legend_entries(
-  sheet: QuoteSheet,
-  plan: Plan,
-  splits: SplitLine?,
-  unfilled: Needs?,
-) -> List<legend.Entry> {
-  var entries = plot.legend_entries(sheet, plan)
-    + (splits?.legend_entries() else [])
-    + crossovers.legend_entries(plan)
-    + shading.legend_entries(plan)
-  if unfilled is some(needs) {
-    entries.push(legend.Entry {
-      sample: legend.band("unfilled"),
-      label: unfilled_label(needs, splits),
-    })
-  }
-
-  entries
-}
-
-// Parts are only out of stock if every split has been tried.
-fn unfilled_label(needs: Needs, splits: SplitLine?) -> Text {
-  first = needs.first.with_commas()
-  line = splits else return "No single quote fills {first} or more"
-  most = line.limit else return "Out of stock from {first}"
-  "No split among {wording.seller_limit(most)} fills {first} or more"
 }

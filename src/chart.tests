@@ -1,4 +1,5 @@
-// Tests of the page as a whole. Each part's tests are beside its own module.
+// Tests of the page as a whole. Each part's tests are beside its own module, and they check its
+// entries in the legend too. The gray range's are in shading.tests and split_line.tests.
 import ./model { plain_quote }
 import ./picture
 import ./samples { near_and_far }

@@ -85,7 +85,7 @@ fn draw_chart(sheet: QuoteSheet, options: ChartOptions) -> Text {
 
   line = SplitLine(sheet.quotes, plan, options.sellers)
   if not line.fills(options.from) { fail no_split(options.sellers, options.from) }
-  chart.draw(sheet, plan, line)
+  chart.draw_with_splits(sheet, plan, line)
 }
 
 fn list_guide(sheet: QuoteSheet, options: GuideOptions) -> Text {

@@ -39,9 +39,14 @@ pub data Picture {
 
 pub fn Request.picture(self) -> Picture {
   plan = Plan(@quotes, @range)
-  splits: SplitLine? = if @split { SplitLine(@quotes, plan, @sellers) } else { none }
   sheet = QuoteSheet { part: @part, quotes: @quotes }
-  read_svg(chart.draw(sheet, plan, splits), sheet, @range)
+  source = if @split {
+    chart.draw_with_splits(sheet, plan, SplitLine(@quotes, plan, @sellers))
+  } else {
+    chart.draw(sheet, plan)
+  }
+
+  read_svg(source, sheet, @range)
 }
 
 pub fn of(quotes: [Quote], first: Quantity, last: Quantity) -> Picture {

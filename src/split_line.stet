@@ -10,17 +10,19 @@ import ./svg
 import ./totals { SellerLimit }
 import ./wording
 
-// `lower` has the needs at which a split is below the traced line, or goes on past it. `unfilled`
-// is the end of the range, if no allowed split has the stock for it. `limit` is the one that the
-// totals keep to, if the buyer gave one.
-pub data SplitLine { totals: Costs, limit: SellerLimit?, lower: List<Needs>, unfilled: Needs? }
+// `totals` has the lowest total of each need, with no more sellers than any `limit`. `lower` has
+// the needs at which a split is below the traced line, or goes on past it.
+pub data SplitLine { totals: Costs, limit: SellerLimit?, lower: List<Needs> }
+
+// Returns a line that draws nothing, for a chart of single orders.
+pub fn SplitLine.empty() -> SplitLine { SplitLine { totals: [0], limit: none, lower: [] } }
 
 pub fn SplitLine.new(listed: [Quote], plan: Plan, limit: SellerLimit?) -> SplitLine {
   require plan.range.last <= costs.max_need
   claim if plan.unfilled is some(beyond) and result.fills(beyond.first) { result.lower.size > 0 }
 
   lowest = totals.lowest(quotes.sellers(listed), limit, plan.range.last)
-  var lower = List<Needs>(), unfilled: Needs? = none
+  var lower = List<Needs>()
   for stretch in plan.stretches {
     for need in stretch.needs.first..=stretch.needs.last {
       traced = suggested_order(listed[stretch.supplier], need).cost
@@ -30,16 +32,12 @@ pub fn SplitLine.new(listed: [Quote], plan: Plan, limit: SellerLimit?) -> SplitL
 
   if plan.unfilled is some(beyond) {
     for need in beyond.first..=beyond.last {
-      if lowest[need] is none {
-        unfilled = Needs { first: need, last: beyond.last }
-        break
-      }
-
+      if lowest[need] is none { break }
       add_need(edit lower, need)
     }
   }
 
-  SplitLine { totals: lowest, limit, lower, unfilled }
+  SplitLine { totals: lowest, limit, lower }
 }
 
 fn add_need(edit ranges: List<Needs>, need: Quantity) {
