@@ -14,8 +14,7 @@ const indent = 26.0
 pub data Listing { cells: List<List<Text>>, column_widths: List<F64> }
 
 pub fn Listing.new(sheet: QuoteSheet, plan: Plan) -> Listing {
-  mark = svg.direction_mark(sheet.currency)
-  cells = plan.rows.map(row => wording.cells(sheet, row, mark))
+  cells = plan.rows.map(row => wording.cells(sheet, row, :picture))
   var column_widths = wording.headings.map(heading => column_width(heading))
   for row in cells {
     for column, cell in row {

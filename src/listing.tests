@@ -21,7 +21,7 @@ fn expect_true_table(shown: Picture) {
       line.filter(cell => cell.left() == heading.left()).map(cell => cell.text).join("")
     })
 
-    expect in_columns == wording.cells(sheet, row)
+    expect in_columns == wording.cells(sheet, row, :text)
     expect dots[i].fill == shown.color(in_columns[1])
     expect stripes.any(stripe => stripe.top() < y < stripe.bottom()) == row.is_overbuying()
   }

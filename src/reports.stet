@@ -36,7 +36,7 @@ pub fn comparison(sheet: QuoteSheet, need: Quantity) -> Text {
 
 // Lists the cheapest order for every need in the plan.
 pub fn buying_guide(sheet: QuoteSheet, plan: Plan) -> Text {
-  rows = [wording.headings] + plan.rows.map(row => wording.cells(sheet, row))
+  rows = [wording.headings] + plan.rows.map(row => wording.cells(sheet, row, :text))
   var text = "{sheet.part}: {wording.needs(plan.range)} needed\n{unicode.format_table(rows, [])}"
   if plan.unfilled is some(unfilled) { text.add("{wording.shortage(unfilled)}\n") }
   text

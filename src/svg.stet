@@ -15,19 +15,6 @@ fn extra_width(c: Char) -> F64 {
   if c == '&' or unicode.is_upper(c) { 0.18 } else { 0.0 }
 }
 
-// If this text has letters that run from right to left, a viewer turns around the numbers and
-// dashes that follow it too. Returns the invisible mark that ends such a run, or nothing if there's
-// no need.
-pub fn direction_mark(text: Str) -> Text {
-  if text.chars.any(c => is_right_to_left(c)) { "\u{200e}" } else { "" }
-}
-
-// These are the ranges that Unicode sets aside for such scripts.
-fn is_right_to_left(c: Char) -> Bool {
-  Int(c) is 0x590..=0x8ff | 0xfb1d..=0xfdff | 0xfe70..=0xfeff | 0x10800..=0x10fff
-    | 0x1e800..=0x1efff
-}
-
 pub fn text(class: Str, x: F64, y: F64, content: Str) -> Html {
   "<text class='{class}' x='{number(x)}' y='{number(y)}'>{content}</text>\n"
 }
