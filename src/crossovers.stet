@@ -1,4 +1,5 @@
-// The labels above the plot, one for each quantity at which another supplier takes over.
+// The labels above the plot, for the quantities at which another supplier takes over. In a crowd,
+// some of those are only counted.
 import markup
 import ./curve { Stretch }
 import ./legend

@@ -223,19 +223,19 @@ spec fn is_rank(before: [Cents?], rest: Int, price: UnitPrice, value: Int) -> Bo
       == if before[max(rest, 0)] is some(cents) {
         cents * 10_000 - rest * price.units
       } else {
-        out_of_stock
+        unfillable_rank
       }
 }
 
 // This is above the rank of anything that can be bought.
-const out_of_stock: i128 = 1 << 100
+const unfillable_rank: i128 = 1 << 100
 
 // What it costs to leave `rest` parts to the other quotes, less what they'd cost at this price.
 // It's in millionths. Rounding never reverses an order, so the lowest rank gives the lowest total.
 fn rank(before: Costs, rest: Int, price: UnitPrice) -> i128 {
   claim is_rank(before, rest, price, result)
 
-  cents = before[max(rest, 0)] else return out_of_stock
+  cents = before[max(rest, 0)] else return unfillable_rank
   cents * price_units_per_cent - rest * price.units
 }
 

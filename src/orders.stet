@@ -12,6 +12,8 @@ pub type OrderSize = Int where 1 <= it <= max_to_ship_free + max_quantity
 // charged, and `cost` includes it.
 pub data Order { quantity: OrderSize, tier: Size, shipping: Fee, cost: Money }
 
+pub fn Order.parts_cost(self) -> Money { @cost - @shipping }
+
 // Among one supplier's orders at the same rate, more parts never cost less.
 pub data Rate { tier: Size, shipping: Fee }
 

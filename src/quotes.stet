@@ -10,10 +10,10 @@ pub type UnitPrice = Decimal(6) where 0 <= it <= 10_000_000
 pub type Money = Decimal(2)
 pub type Fee = Money where 0 <= it <= 10_000_000
 
-pub type Label = Text
+pub type PrintableText = Text
   where not it.chars.any(c => c.is_unsafe_to_print()), "can't have control characters"
 
-pub type Name = Label where not name_key(it).is_empty(), "can't be blank"
+pub type Name = PrintableText where not name_key(it).is_empty(), "can't be blank"
 
 // Names match if their keys do. The zero-width characters go first, so that the spaces on either
 // side of one count as a single run.
@@ -46,7 +46,7 @@ pub type Quotes = List<Quote>
   where it.size > 0, "needs at least one quote",
     has_distinct_suppliers(it), "can't name a supplier twice"
 
-pub data QuoteSheet is Json { part: Name, currency: Label = "$", quotes: Quotes }
+pub data QuoteSheet is Json { part: Name, currency: PrintableText = "$", quotes: Quotes }
 
 fn has_distinct_suppliers(quotes: [Quote]) -> Bool {
   Set.of(quotes.map(quote => name_key(quote.supplier))).size == quotes.size
@@ -80,7 +80,8 @@ pub fn sellers(quotes: [Quote]) -> List<Seller> {
 
 pub data MixedShipping { seller: Text, field: Text }
 
-// Refuses unknown names, since a misspelled "minimum" or "stock" would lead to an impossible order.
+// Refuses unknown fields, since a misspelled "minimum" or "stock" would lead to an impossible
+// order. It also refuses a seller whose quotes differ in `shipping` or `free_shipping_from`.
 pub fn parse(source: [u8]) -> QuoteSheet {
   sheet = json.decode_strict<QuoteSheet>(source)
   for group in by_seller(sheet.quotes) {

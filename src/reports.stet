@@ -56,7 +56,7 @@ pub fn split_order(sheet: QuoteSheet, best: Split, need: Quantity) -> Text {
         line.quantity.with_commas(),
         wording.unit_price(sheet, quote.breaks[line.tier].price),
         wording.money(sheet, shipping),
-        wording.money(sheet, line.cost + shipping),
+        wording.money(sheet, line.parts_cost + shipping),
       ])
     }
   }

@@ -6,8 +6,8 @@ import ./orders { Order, line_cents }
 import ./quotes { Fee, Money, Quote, Seller }
 import ./tally { Tally }
 
-// `quote` is a position among the seller's quotes, and `cost` leaves out the shipping.
-pub data Line { quote: Size, tier: Size, quantity: Int, cost: Money }
+// `quote` is a position among the seller's quotes. Shipping is charged by the seller, not the line.
+pub data Line { quote: Size, tier: Size, quantity: Int, parts_cost: Money }
 
 // Each line keeps its quote's terms. They're in the quotes' order, so no quote gives two.
 pub spec fn are_accepted(quotes: [Quote], lines: [Line]) -> Bool {
@@ -21,7 +21,7 @@ pub spec fn are_accepted(quotes: [Quote], lines: [Line]) -> Bool {
 
 pub spec fn parts_in(lines: [Line]) -> Int { lines.sum(line => line.quantity) }
 
-// What the quotes charge for a line, whatever its own `cost` says.
+// What the quotes charge for a line, whatever its own `parts_cost` says.
 pub spec fn charge_for(quotes: [Quote], line: Line) -> Int {
   quote = quotes.get(line.quote) else return 0
   line_cents(quote, line.tier, line.quantity)
@@ -32,7 +32,7 @@ pub spec fn charges(quotes: [Quote], lines: [Line]) -> Int {
 }
 
 pub spec fn are_priced(quotes: [Quote], lines: [Line]) -> Bool {
-  every line in lines { line.cost.units == charge_for(quotes, line) }
+  every line in lines { line.parts_cost.units == charge_for(quotes, line) }
 }
 
 // The fee is dropped if any one line reaches the amount by itself.
@@ -53,12 +53,13 @@ pub fn shipping(seller: Seller, lines: [Line]) -> Fee {
   proved require are_accepted(seller.quotes, lines) and are_priced(seller.quotes, lines)
   claim result.units == fee_for(seller.quotes, lines, seller.shipping.units)
 
-  is_free = lines.any(line => orders.is_enough_to_ship_free(seller.quotes[line.quote], line.cost))
+  is_free =
+    lines.any(line => orders.is_enough_to_ship_free(seller.quotes[line.quote], line.parts_cost))
   if is_free { 0 } else { seller.shipping }
 }
 
 pub fn line_of(quote: Size, order: Order) -> Line {
-  Line { quote, tier: order.tier, quantity: order.quantity, cost: order.cost - order.shipping }
+  Line { quote, tier: order.tier, quantity: order.quantity, parts_cost: order.parts_cost() }
 }
 
 // Returns the lines that make the need cheapest, where `others` has the cost of what they leave.
@@ -107,7 +108,7 @@ pub fn cheapest_lines(others: Costs, seller: Seller, need: Need) -> List<Line> {
     if before[rest] == total { continue }
     order = smallest_order(before, tallies[quote].table(true), quotes[quote], rest, total)
     line = line_of(quote, order)
-    if orders.is_enough_to_ship_free(quotes[quote], line.cost) { is_waived = true }
+    if orders.is_enough_to_ship_free(quotes[quote], line.parts_cost) { is_waived = true }
     lines.insert(0, line)
     rest = max(rest - line.quantity, 0)
   }
@@ -182,7 +183,7 @@ fn meets_total(
   proved require need < before.size, waived.size == before.size, orders.is_sound(order, quote, 1)
   claim result == is_line_for(before, waived, quote, need, total, order.tier, order.quantity)
 
-  parts = order.cost - order.shipping
+  parts = order.parts_cost()
   left = max(need - order.quantity, 0)
   rest = if orders.is_enough_to_ship_free(quote, parts) { waived[left] } else { before[left] }
   rest is some(cents) and parts.units <= total - cents

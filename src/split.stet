@@ -83,7 +83,8 @@ pub fn suggest(listed: [Quote], limit: SellerLimit?, need: Need) -> Split? {
   claim if result is some(split) {
     every sent in split.shipments {
       seller = quotes.sellers(listed)[sent.seller]
-      if seller.free_shipping_from is some(amount) and sent.lines.any(line => line.cost >= amount) {
+      if seller.free_shipping_from is some(amount)
+          and sent.lines.any(line => line.parts_cost >= amount) {
         sent.shipping == 0
       } else {
         sent.shipping == seller.shipping
@@ -327,7 +328,7 @@ proof fn single_order_is_a_split(
 
   if sellers.find_where(seller => seller.quotes.has(quote)) is some(position)
       and sellers[position].quotes.find(quote) is some(at) {
-    line = Line { quote: at, tier: order.tier, quantity: order.quantity, cost: 0 }
+    line = Line { quote: at, tier: order.tier, quantity: order.quantity, parts_cost: 0 }
     sent = Shipment { seller: position, lines: [line], shipping: order.shipping }
     single: List<Shipment> = [sent]
     split_is_tried(sellers, sellers.size, limit, single, need, Budget { cents: order.cost.units })

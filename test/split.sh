@@ -15,9 +15,9 @@ awk 'BEGIN {
 }' > ten.json
 
 # The five cheapest are emptied: 200,000 parts at each of 1 to 5 cents, and five fees.
-"$PROGRAM" split ten.json 1000000 > free.txt
-grep -qxF 'In all: 1,000,000 ordered, 0 spare, $30,025.00.' free.txt
-"$PROGRAM" split ten.json 1000000 --sellers 5 | cmp - free.txt
+"$PROGRAM" split ten.json 1000000 > any_sellers.txt
+grep -qxF 'In all: 1,000,000 ordered, 0 spare, $30,025.00.' any_sellers.txt
+"$PROGRAM" split ten.json 1000000 --sellers 5 | cmp - any_sellers.txt
 
 "$PROGRAM" chart ten.json --to 1000000 --split --sellers 4 -o ten.svg
 grep -qF '>Split order, at most 4 sellers<' ten.svg
