@@ -2,7 +2,7 @@
 import ./cycles
 import ./orders { best_order, is_cheapest }
 import ./quotes { Quantity, Quote }
-import ./rivalry { is_no_dearer, surely_no_dearer }
+import ./rivalry { surely_no_dearer }
 import ./search
 
 // The needs from `first` to `last`, including both.

@@ -1,6 +1,6 @@
 // Finds where buying extra to reach a discount costs less than buying just enough from anyone.
 import ./curve { Needs }
-import ./orders { Order, best_order, just_enough }
+import ./orders { best_order, just_enough }
 import ./quotes { Money, Quantity, Quote }
 import ./search
 
